@@ -1,0 +1,19 @@
+# Notes
+
+## Open questions about the spec
+- **Can a feature run out?** The spec gives a table "features", and no amounts. So a table with
+  wheelchair space suits any number of guests who need it, and each of them takes one seat.
+- **What if time runs out after a seating is proved impossible, but before the conflict is
+  trimmed?** The command says both things, and lists the conflict as far as it got, marked as not
+  fully trimmed. That has an exit code of its own.
+- **What if the households don't fit the tables even with no requests?** The trimmed conflict is then
+  empty, so the command says that no request is to blame.
+
+## Rules that must always hold
+1. A chart seats every guest once, and never splits a household.
+2. A chart never puts more guests at a table than it has seats.
+3. A chart honors every request.
+4. We're only told that a seating is impossible if it really is.
+5. The requests that are named as a conflict are ours, and really can't all be met.
+6. Dropping any one request of a trimmed conflict makes the rest of it workable.
+7. A search that runs out of time says so, and claims nothing that it hasn't established.
