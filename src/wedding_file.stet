@@ -1,0 +1,165 @@
+// Reads a wedding file. Each line has the form `KEYWORD [LABEL]: ITEM, ITEM`, and the lines may
+// come in any order. README.md describes them.
+import unicode
+import ./wedding { Household, Request, Table, Wedding, Wish }
+
+pub data WeddingFile { wedding: Wedding, requests: List<Request> }
+pub data Mistake { line: Int, message: Text }
+pub data Mistakes { all: List<Mistake> }
+
+// `example` shows a line's form in messages.
+table Keyword | has_label: Bool | example: Str {
+  table       | true            | "table Garden: 8, near exit"
+  household   | true            | "household Lee: Ann Lee, Bob Lee"
+  guests      | false           | "guests: Ann, Bob"
+  together    | false           | "together: Ann, Bob"
+  apart       | false           | "apart: Ann, Bob"
+  needs       | true            | "needs near exit: Ann"
+}
+
+type Line { number: Int, text: Text, keyword: Keyword, label: Text, items: List<Text> }
+
+// Reads the whole file, or fails with the first mistake on each line that has one.
+pub fn parse(text: Str) -> WeddingFile {
+  var reader = Reader {}, mistakes = List<Mistake>(), wishes = List<(Wish, Line)>()
+  for index, written in text.trim_prefix("\u{FEFF}").lines() {
+    content = without_comment(with_single_spaces(written))
+    if content.is_empty() { continue }
+    {
+      line = split_line(index + 1, content)
+      match line.keyword {
+        :table => reader.add_table(line)
+        :household => reader.add_household(line)
+        :guests => _ = reader.add_guests(line)
+        :together => wishes.push((:together, line))
+        :apart => wishes.push((:apart, line))
+        :needs => wishes.push((:needs(reader.feature(line.label)), line))
+      }
+    } catch mistake {
+      mistakes.push(mistake)
+    }
+  }
+
+  // The guests on a line that has a mistake may be missing, so don't go on to call them unknown.
+  if not mistakes.is_empty() { fail Mistakes { all: mistakes } }
+
+  var requests = List<Request>()
+  for (wish, line) in wishes {
+    requests.push(reader.request(wish, line)) catch mistake { mistakes.push(mistake) }
+  }
+
+  if not mistakes.is_empty() { fail Mistakes { all: mistakes } }
+  WeddingFile { wedding: reader.wedding, requests }
+}
+
+// Text that's pasted from a document may have tabs or no-break spaces, which look like any other.
+fn with_single_spaces(line: Str) -> Text {
+  var spaced = ""
+  for c in line.chars {
+    spaced.push_char(if c.is_space() { ' ' } else { c })
+  }
+
+  spaced.words().list().join(" ")
+}
+
+// A # that's joined to a word, as in "table #1", only begins a comment at the start of a line.
+fn without_comment(line: Str) -> Text {
+  if line.starts_with("#") { "" } else { line.cut_text(" # ").0.trim_suffix(" #") }
+}
+
+fn split_line(number: Int, text: Str) -> Line {
+  (head, list) = text.cut(':')
+  (word, label) = head.trim().cut(' ')
+  keyword = Keyword.from_name(word.lower_ascii()) else {
+    keywords = Keyword.all.map(each => each.name).join(", ")
+    fail Mistake { line: number, message: "a line has to begin with one of: {keywords}" }
+  }
+
+  items = (list else "").split(',').map(item => Text(item.trim()))
+  if keyword.has_label != (label is not none)
+      or items.any(item => item.is_empty() or item.has(':')) {
+    fail Mistake { line: number, message: "expected a line like \"{keyword.example}\"" }
+  }
+
+  Line { number, text, keyword, label: label else "", items }
+}
+
+fn Line.mistake(self, message: Str) -> Mistake { Mistake { line: @number, message } }
+
+// The wedding so far, and its names by `unicode.name_key`.
+type Reader {
+  wedding: Wedding = Wedding { guests: [], households: [], tables: [] },
+  guests: Map<Text, KnownGuest> = Map(),
+  table_lines: Map<Text, Int> = Map(),
+  household_lines: Map<Text, Int> = Map(),
+  features: Map<Text, Text> = Map(),
+}
+
+type KnownGuest { position: Size, line: Int }
+
+// Returns the spelling that the file first used for this feature.
+fn Reader.feature(edit self, name: Str) -> Text {
+  @features.get_or_insert(unicode.name_key(name), name)
+}
+
+fn Reader.add_table(edit self, line: Line) {
+  reserve_label(edit @table_lines, line)
+  seats = parse_seats(line.items[0])
+    else fail line.mistake("expected a number of seats, but found \"{line.items[0]}\"")
+
+  var features = List<Text>()
+  for name in line.items[1..] { features.push_unique(@feature(name)) }
+  @wedding.tables.push(Table { name: line.label, seats, features })
+}
+
+// Reads "8" or "8 seats".
+fn parse_seats(text: Str) -> Size? {
+  Size.of(try text.lower_ascii().trim_suffix(" seats").trim_suffix(" seat").parse_digits(10))
+}
+
+fn Reader.add_household(edit self, line: Line) {
+  reserve_label(edit @household_lines, line)
+  members = @add_guests(line)
+  @wedding.households.push(Household { name: line.label, members })
+}
+
+fn reserve_label(edit lines: Map<Text, Int>, line: Line) {
+  first = lines.get_or_insert(unicode.name_key(line.label), line.number)
+  if first != line.number {
+    fail line.mistake("{line.keyword.name} \"{line.label}\" is already on line {first}")
+  }
+}
+
+// Returns the new guests' positions.
+fn Reader.add_guests(edit self, line: Line) -> List<Size> {
+  var added = List<Size>()
+  for name in line.items {
+    key = unicode.name_key(name)
+    if @guests.get(key) is some(known) {
+      fail line.mistake("there's already a guest named \"{name}\", on line {known.line}")
+    }
+
+    position = @wedding.guests.size
+    @guests[key] = KnownGuest { position, line: line.number }
+    @wedding.guests.push(name)
+    added.push(position)
+  }
+
+  added
+}
+
+fn Reader.request(self, wish: Wish, line: Line) -> Request {
+  var guests = Set<Size>()
+  for name in line.items {
+    known = @guests.get(unicode.name_key(name))
+      else fail line.mistake("there's no guest named \"{name}\"")
+
+    if not guests.add(known.position) { fail line.mistake("\"{name}\" is named twice") }
+  }
+
+  if wish is :together | :apart and guests.size < 2 {
+    fail line.mistake("\"{line.keyword.name}\" needs at least two guests")
+  }
+
+  Request { wish, guests: guests.keys(), line: line.number, text: line.text }
+}

@@ -1,0 +1,84 @@
+const every_kind = """
+  # Requests may come before the guests that they name.
+  together: Ann, Cy
+  table Garden: 8 seats, near exit, window
+  table #2: 4  # the small one
+
+  household Lee: Ann, Bob
+  guests: Cy, Di
+  apart: Bob, Cy, Di
+  needs near exit: Di
+  """
+
+fn mistakes_in(text: Str) -> List<Text> {
+  _ = parse(text) catch mistakes {
+    return mistakes.all.map(mistake => "{mistake.line}: {mistake.message}")
+  }
+
+  []
+}
+
+test "every kind of line is read" {
+  file = parse(every_kind)
+  expect file.wedding.guests == ["Ann", "Bob", "Cy", "Di"]
+  expect file.wedding.households == [Household { name: "Lee", members: [0, 1] }]
+  expect file.wedding.tables == [
+    Table { name: "Garden", seats: 8, features: ["near exit", "window"] },
+    Table { name: "#2", seats: 4, features: [] },
+  ]
+  expect file.requests == [
+    Request { wish: :together, guests: [0, 2], line: 2, text: "together: Ann, Cy" },
+    Request { wish: :apart, guests: [1, 2, 3], line: 8, text: "apart: Bob, Cy, Di" },
+    Request { wish: :needs("near exit"), guests: [3], line: 9, text: "needs near exit: Di" },
+  ]
+}
+
+test "names match whatever their case, spacing or way of typing an accent" {
+  file = parse(
+    "\u{FEFF}Table 1: 2, Near Exit\r\nguests: Zoë Li\r\nNEEDS near\texit : zoe\u{308}\u{A0} LI\r\n"
+  )
+  expect file.wedding.guests == ["Zoë Li"]
+  expect file.requests[0].wish == :needs("Near Exit") and file.requests[0].guests == [0]
+}
+
+test "a line of the wrong form is shown the right one" {
+  expect mistakes_in("seat Ann: 1")
+    == ["1: a line has to begin with one of: table, household, guests, together, apart, needs"]
+  expect mistakes_in(each("table: 8", "table 1", "table 1:"))
+    == ["1: expected a line like \"table Garden: 8, near exit\""]
+  expect mistakes_in(each("guests Lee: Ann", "guests: Ann,, Bob", "guests: Ann guests: Bob"))
+    == ["1: expected a line like \"guests: Ann, Bob\""]
+}
+
+test "a table's seats are a whole number" {
+  seats = each("-1", "2.5", "eight", "window", "99999999999999999999")
+  expect mistakes_in("table 1: {seats}") == ["1: expected a number of seats, but found \"{seats}\""]
+}
+
+test "a name can't be given twice, and each line's mistake is reported" {
+  expect mistakes_in("table A: 1\ntable a: 2\nhousehold L: Ann\nhousehold L: Bob\nguests: ANN") == [
+    "2: table \"a\" is already on line 1",
+    "4: household \"L\" is already on line 3",
+    "5: there's already a guest named \"ANN\", on line 3",
+  ]
+}
+
+test "a request names enough known guests, each of them once" {
+  expect mistakes_in("guests: Ann, Bob\napart: Ann, Rob\napart: Ann, ann\ntogether: Ann") == [
+    "2: there's no guest named \"Rob\"",
+    "3: \"ann\" is named twice",
+    "4: \"together\" needs at least two guests",
+  ]
+}
+
+test "a damaged file is refused, or only refers to guests that it has" (at: u16, byte: u8?) {
+  var bytes = copy every_kind.bytes
+  index = Int(at) % bytes.size
+  if byte is some(new) { bytes[index] = new } else { bytes.truncate(index) }
+  file = parse(bytes.utf8_lossy()) catch mistakes {
+    expect not mistakes.all.is_empty()
+    return
+  }
+
+  expect file.requests.all(request => request.guests.all(guest => guest < file.wedding.guests.size))
+}
