@@ -1,0 +1,13 @@
+// How much work one attempt may do. Attempts are cut off by counting steps, so that a file gets the
+// same answer on any machine that's fast enough. The clock only ends the whole search.
+
+pub data Budget { steps: Int, deadline: MonotonicTime }
+
+pub fn has_passed(deadline: MonotonicTime) -> Bool { Clock.monotonic() >= deadline }
+
+// Returns false if there's no step or no time left.
+pub fn Budget.spend_step(edit self) -> Bool {
+  if @steps <= 0 or has_passed(@deadline) { return false }
+  @steps -= 1
+  true
+}

@@ -1,0 +1,54 @@
+// Chooses what the search tries next. A bad choice only costs time, so nothing here is proved.
+import random
+import ./puzzle { Puzzle }
+
+// A party's weight grows each time that it's caught in a dead end. So the search turns to the
+// parties that make a wedding hard, and doesn't try every arrangement of the easy ones around them.
+pub type Guide { weights: List<F64>, rng: random.Rng }
+
+pub fn Guide.new(puzzle: Puzzle, seed: Int) -> Guide {
+  Guide {
+    weights: List.filled_by(
+      puzzle.sizes.size,
+      at => F64(puzzle.sizes[at] + puzzle.rivals[at].size),
+    ),
+    rng: random.new(seed),
+  }
+}
+
+pub fn Guide.blame(edit self, party: Size) { @weights[party] += 1.0 }
+
+// Returns the waiting party that has the fewest tables for its weight, or none if all are seated.
+pub fn Guide.next_party(self, puzzle: Puzzle) -> Size? {
+  claim if result is some(party) { party < puzzle.sizes.size and puzzle.is_waiting(party) }
+
+  var best: Size? = none, best_score = F64.infinity()
+  for party, weight in @weights {
+    if not puzzle.is_waiting(party) { continue }
+    var tables = 0
+    for table in 0..puzzle.room.size { tables += Int(puzzle.can_sit(party, table)) }
+    if tables == 0 { return party }
+    score = F64(tables - 1) / weight
+    if score < best_score { (best, best_score) = (party, score) }
+  }
+
+  best
+}
+
+// Returns a table that the party would fill exactly, or else one of the emptiest. Returns none if
+// it can't sit anywhere.
+pub fn Guide.next_table(edit self, puzzle: Puzzle, party: Size) -> Size? {
+  claim if result is some(table) { table < puzzle.room.size and puzzle.can_sit(party, table) }
+  claim if result is none {
+    every table in 0..puzzle.room.size { not puzzle.can_sit(party, table) }
+  }
+
+  var best: Size? = none, best_rank = (false, 0, 0)
+  for table, room in puzzle.room {
+    if not puzzle.can_sit(party, table) { continue }
+    rank = (room == puzzle.sizes[party], Int(room), @rng.below(1 << 30))
+    if best is none or rank > best_rank { (best, best_rank) = (table, rank) }
+  }
+
+  best
+}

@@ -1,0 +1,29 @@
+fn outcome(puzzle: Puzzle, steps: Int = 1000, time: Duration = 1m) -> Outcome {
+  var guide = Guide(puzzle, 0), budget = Budget { steps, deadline: Clock.monotonic() + time }
+  search(puzzle, edit guide, edit budget)
+}
+
+fn without_rivals(sizes: List<Size>, room: List<Size>) -> Puzzle {
+  Puzzle(sizes, room, List.filled(sizes.size, []))
+}
+
+test "the only plan is found" {
+  expect outcome(without_rivals([3, 2, 2], [3, 4])) == :found([0, 1, 1])
+  expect outcome(Puzzle([2, 1, 1], [3, 1], [[1], [0], []])) == :found([0, 1, 0])
+}
+
+test "three couples don't fit two tables of three" {
+  expect outcome(without_rivals([2, 2, 2], [3, 3])) == :impossible
+}
+
+test "a ring of five rivals needs three tables" {
+  ring: List<List<Size>> = [[4, 1], [0, 2], [1, 3], [2, 4], [3, 0]]
+  expect outcome(Puzzle([1, 1, 1, 1, 1], [5, 5], ring)) == :impossible
+  expect outcome(Puzzle([1, 1, 1, 1, 1], [5, 5, 5], ring)) is :found(_)
+}
+
+test "a search that runs out of steps or time decides nothing" {
+  puzzle = without_rivals([3, 2, 2], [3, 4])
+  expect outcome(puzzle, steps: 2) == :undecided
+  expect outcome(puzzle, time: 0s) == :undecided
+}
