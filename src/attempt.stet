@@ -1,0 +1,36 @@
+// One attempt, of limited effort, to seat a wedding under some requests.
+import ./budget { Budget }
+import ./guide { Guide }
+import ./parties { Parties }
+import ./reduction { to_puzzle }
+import ./search { Outcome, search }
+import ./wedding { Request, Wedding, is_workable, works }
+
+// Enough for the search to seat every party twice over, so most weddings need only one round.
+const steps_per_party = 2
+
+// Each round, counting from 0, has twice the steps of the one before, and makes different choices.
+// What's found is a seating of the guests.
+pub fn attempt(
+  wedding: Wedding,
+  requests: [Request],
+  round: Int,
+  deadline: MonotonicTime,
+) -> Outcome {
+  claim if result is :found(seating) { works(wedding, requests, seating) }
+  claim if result is :impossible { not is_workable(wedding, requests) }
+
+  parties = Parties(wedding, requests)
+  puzzle = to_puzzle(wedding, requests, parties)
+  steps = (steps_per_party * puzzle.sizes.size + 1) << round
+  var guide = Guide(puzzle, round), budget = Budget { steps, deadline }
+  match search(puzzle, edit guide, edit budget) {
+    :found(plan) => {
+      seating = parties.seating(plan)
+      if not wedding.accepts(requests, seating) { panic("the seating that was found doesn't work") }
+      :found(seating)
+    }
+    :impossible => :impossible
+    :undecided => :undecided
+  }
+}

@@ -1,0 +1,83 @@
+// Small random weddings, and a slow, obvious judge of them that's written from SPEC.md. It shares
+// only the data types with the program.
+import random
+import ./wedding { Household, Request, Table, Wedding }
+
+const features: List<Text> = ["exit", "ramp"]
+
+// There are about as many seats as guests, and tables and households often look alike.
+pub fn random_wedding(edit rng: random.Rng) -> Wedding {
+  var wedding = Wedding { guests: [], households: [], tables: [] }
+  table_count = rng.between(1, 4)
+  for number in 0..table_count {
+    wedding.tables.push(Table {
+      name: "T{number}",
+      seats: rng.between(1, 12 / max(table_count, 2)),
+      features: features.filter(_ => rng.chance(0.5)),
+    })
+  }
+
+  guest_count = max(wedding.tables.sum(table => table.seats) - rng.between(-1, 4), 2)
+  wedding.guests = List.filled_by(guest_count, guest => "G{guest}")
+  var first = 0
+  while first < guest_count {
+    size = min(rng.weighted([0.0, 5.0, 3.0, 1.0]) else panic("no weights"), guest_count - first)
+    members = List.filled_by(size, at => Size(first + at))
+    if size > 1 {
+      wedding.households.push(Household { name: "H{first}", members })
+    }
+
+    first += size
+  }
+
+  wedding
+}
+
+pub fn random_requests(edit rng: random.Rng, wedding: Wedding) -> List<Request> {
+  everyone = List.filled_by(wedding.guests.size, guest => Size(guest))
+  var requests = List<Request>()
+  for line in 0..rng.between(0, 7) {
+    several = rng.sample(everyone, min(if rng.chance(0.8) { 2 } else { 3 }, everyone.size))
+    requests.push(match rng.below(6) {
+      0 => Request { wish: :together, guests: several, line }
+      1 => Request { wish: :needs(features[rng.below(2)]), guests: several, line }
+      2 => Request { wish: :needs(features[rng.below(2)]), guests: several[..1], line }
+      else => Request { wish: :apart, guests: several, line }
+    })
+  }
+
+  requests
+}
+
+pub fn is_good(wedding: Wedding, requests: [Request], seating: [Size]) -> Bool {
+  seating.size == wedding.guests.size and is_good_so_far(wedding, requests, seating)
+}
+
+// Tries each table for each guest in turn.
+pub fn has_seating(wedding: Wedding, requests: [Request], start: [Size] = []) -> Bool {
+  if not is_good_so_far(wedding, requests, start) { return false }
+  if start.size == wedding.guests.size { return true }
+  for table in 0..wedding.tables.size {
+    if has_seating(wedding, requests, start + [Size(table)]) { return true }
+  }
+
+  false
+}
+
+// `seating` has tables for the first few guests.
+fn is_good_so_far(wedding: Wedding, requests: [Request], seating: [Size]) -> Bool {
+  seating.all(table => seating.count(other => other == table) <= wedding.tables[table].seats)
+    and wedding.households.all(household => Set.of(tables_of(household.members, seating)).size <= 1)
+    and requests.all(request => {
+      tables = tables_of(request.guests, seating)
+      match request.wish {
+        :together => Set.of(tables).size <= 1
+        :apart => Set.of(tables).size == tables.size
+        :needs(feature) => tables.all(table => wedding.tables[table].features.has(feature))
+      }
+    })
+}
+
+fn tables_of(guests: [Size], seating: [Size]) -> List<Size> {
+  guests.filter_map(guest => seating.get(guest))
+}
