@@ -1,0 +1,27 @@
+// Seats a wedding, or finds the requests that make that impossible.
+import ./attempt { attempt }
+import ./budget
+import ./conflict { Conflict, is_conflict, trim }
+import ./wedding { Request, Wedding, is_workable, works }
+
+pub type Answer = seated(List<Size>) | impossible(Conflict) | out_of_time
+
+pub fn solve(wedding: Wedding, requests: [Request], time_limit: Duration) -> Answer {
+  claim if result is :seated(seating) { works(wedding, requests, seating) }
+  claim if result is :impossible(conflict) { is_conflict(wedding, requests, conflict) }
+
+  // Nobody is told to give up a request when some seating would have honored them all.
+  claim if is_workable(wedding, requests) { result is not :impossible(_) }
+
+  deadline = Clock.monotonic() + time_limit
+  var round = 0
+  while not budget.has_passed(deadline) {
+    match attempt(wedding, requests, round, deadline) {
+      :found(seating) => return :seated(seating)
+      :impossible => return :impossible(trim(wedding, requests, round, deadline))
+      :undecided => round += 1
+    }
+  }
+
+  :out_of_time
+}

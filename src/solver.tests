@@ -1,0 +1,75 @@
+import random
+import ./model { has_seating, is_good, random_requests, random_wedding }
+import ./wedding_file
+
+// Judges everything that an answer says by trying every seating.
+fn expect_true(wedding: Wedding, requests: [Request], answer: Answer) {
+  match answer {
+    :seated(seating) => expect is_good(wedding, requests, seating)
+    :impossible(conflict) => {
+      expect conflict.requests == requests.filter(request => conflict.requests.has(request))
+      expect not has_seating(wedding, conflict.requests)
+      if not conflict.is_trimmed { return }
+      for dropped in conflict.requests {
+        expect has_seating(wedding, conflict.requests.filter(request => request != dropped))
+      }
+    }
+    :out_of_time => {}
+  }
+}
+
+fn is_final(answer: Answer) -> Bool {
+  answer is :seated(_) or (answer is :impossible(conflict) and conflict.is_trimmed)
+}
+
+test "given time, every small wedding gets a chart or a trimmed conflict" (seed: u32) {
+  var rng = random.new(seed)
+  for _ in 0..10 {
+    wedding = random_wedding(edit rng)
+    requests = random_requests(edit rng, wedding)
+    answer = solve(wedding, requests, 1m)
+    expect is_final(answer)
+    expect_true(wedding, requests, answer)
+  }
+}
+
+// Moves on by a millisecond each time that it's read.
+type TickingClock { time: MonotonicTime }
+
+TickingClock is Clock {
+  forward now, monotonic_micros
+
+  fn monotonic(edit self) -> MonotonicTime {
+    @time += 1ms
+    @time
+  }
+}
+
+test "wherever time runs out, the answer is still true" {
+  file = wedding_file.parse("""
+    table 1: 3, shade
+    table 2: 3
+    guests: Ann, Bob, Cy, Di, Ed
+    needs shade: Ed
+    apart: Ann, Bob
+    apart: Bob, Cy
+    together: Di, Ed
+    apart: Cy, Ann
+    """)
+  var stages = List<Text>()
+  for limit in 0..100_000 {
+    with Clock = TickingClock { time: Clock.monotonic() } {
+      answer = solve(file.wedding, file.requests, Duration.from_ms(limit))
+      expect_true(file.wedding, file.requests, answer)
+      stages.push_unique(match answer {
+        :seated(_) => "seated"
+        :impossible(conflict) => if conflict.is_trimmed { "trimmed" } else { "untrimmed" }
+        :out_of_time => "out of time"
+      })
+
+      if is_final(answer) { break }
+    }
+  }
+
+  expect stages == ["out of time", "untrimmed", "trimmed"]
+}
