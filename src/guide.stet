@@ -18,6 +18,14 @@ pub fn Guide.new(puzzle: Puzzle, seed: Int) -> Guide {
 
 pub fn Guide.blame(edit self, party: Size) { @weights[party] += 1.0 }
 
+// The parties share the blame, since a large group says little about which of them matter.
+pub fn Guide.blame_all(edit self, is_blamed: [Bool]) {
+  portion = 1.0 / F64(is_blamed.count(each => each))
+  for party, edit weight in @weights {
+    if is_blamed[party] { weight += portion }
+  }
+}
+
 // Returns the waiting party that has the fewest tables for its weight, or none if all are seated.
 pub fn Guide.next_party(self, puzzle: Puzzle) -> Size? {
   claim if result is some(party) { party < puzzle.sizes.size and puzzle.is_waiting(party) }

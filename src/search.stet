@@ -1,7 +1,9 @@
 // The exhaustive search, which is the only code that can call a puzzle impossible.
+import ./bottleneck
 import ./budget { Budget }
 import ./guide { Guide }
 import ./puzzle { Puzzle, is_unsolvable, only_sits_where_it_can, solves }
+import ./shortage
 
 pub type Outcome = found(List<Size>) | impossible | undecided
 
@@ -15,6 +17,7 @@ pub fn search(take puzzle: Puzzle, edit guide: Guide, edit budget: Budget) -> Ou
       if solves(old puzzle, plan) { solves(puzzle, plan) }
     }
 
+    if has_shortage(puzzle, edit guide) { return :impossible }
     party = guide.next_party(puzzle) else return :found(List.filled(puzzle.sizes.size, 0))
     table = guide.next_table(puzzle, party) else {
       prove every plan: List<Size> {
@@ -39,4 +42,18 @@ pub fn search(take puzzle: Puzzle, edit guide: Guide, edit budget: Budget) -> Ou
   }
 
   :undecided
+}
+
+fn has_shortage(puzzle: Puzzle, edit guide: Guide) -> Bool {
+  claim if result { is_unsolvable(puzzle) }
+
+  for block in 1..=(puzzle.sizes.max() else 0) {
+    needs = puzzle.sizes.map(size => size / block)
+    is_stuck = bottleneck.find(puzzle, needs, puzzle.room.map(room => room / block)) else continue
+    if not shortage.lacks_seats(puzzle, is_stuck, block) { panic("a bottleneck has enough seats") }
+    guide.blame_all(is_stuck)
+    return true
+  }
+
+  false
 }

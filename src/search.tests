@@ -27,3 +27,7 @@ test "a search that runs out of steps or time decides nothing" {
   expect outcome(puzzle, steps: 2) == :undecided
   expect outcome(puzzle, time: 0s) == :undecided
 }
+
+test "counting shows in one step that 41 couples don't fit ten tables of nine" {
+  expect outcome(without_rivals(List.filled(41, 2), List.filled(10, 9)), steps: 1) == :impossible
+}
