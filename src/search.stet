@@ -4,6 +4,7 @@ import ./budget { Budget }
 import ./guide { Guide }
 import ./puzzle { Puzzle, is_unsolvable, only_sits_where_it_can, solves }
 import ./shortage
+import ./symmetry
 
 pub type Outcome = found(List<Size>) | impossible | undecided
 
@@ -37,7 +38,7 @@ pub fn search(take puzzle: Puzzle, edit guide: Guide, edit budget: Budget) -> Ou
         return :found(plan)
       }
       :undecided => return :undecided
-      :impossible => puzzle.forbid(party, table)
+      :impossible => symmetry.rule_out(edit puzzle, party, table)
     }
   }
 

@@ -31,3 +31,9 @@ test "a search that runs out of steps or time decides nothing" {
 test "counting shows in one step that 41 couples don't fit ten tables of nine" {
   expect outcome(without_rivals(List.filled(41, 2), List.filled(10, 9)), steps: 1) == :impossible
 }
+
+test "parties and tables that are alike aren't tried in every order" {
+  // A table of ten holds two fours, or a four and two threes, or three threes.
+  sizes = List.filled(12, Size(4)) + List.filled(10, Size(3))
+  expect outcome(without_rivals(sizes, List.filled(8, 10))) == :impossible
+}
