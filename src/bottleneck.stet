@@ -2,9 +2,21 @@
 // That's a maximum matching. What it finds is only a suggestion, for shortage.stet to confirm.
 import ./puzzle { Puzzle }
 
+// Counts seats in whole blocks, as `shortage.lacks_seats` does.
+pub fn of_seats(puzzle: Puzzle, block: Int) -> List<Bool>? {
+  find(puzzle, puzzle.sizes.map(size => size / block), puzzle.room.map(room => room / block))
+}
+
+// Each waiting party of the clique needs a table that none of the others has.
+pub fn of_tables(puzzle: Puzzle, clique: [Size]) -> List<Bool>? {
+  var needs = List.filled(puzzle.sizes.size, 0)
+  for party in clique { needs[party] = Int(puzzle.is_waiting(party)) }
+  find(puzzle, needs, List.filled(puzzle.room.size, 1))
+}
+
 // Each party needs some units, and each table offers some. Returns which parties are in the
 // bottleneck, or none if every need can be met.
-pub fn find(puzzle: Puzzle, needs: [Int], offers: [Int]) -> List<Bool>? {
+fn find(puzzle: Puzzle, needs: [Int], offers: [Int]) -> List<Bool>? {
   var matching = Matching {
     spare: offers,
     holders: List.filled(offers.size, []),

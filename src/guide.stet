@@ -1,10 +1,11 @@
 // Chooses what the search tries next. A bad choice only costs time, so nothing here is proved.
 import random
+import ./cliques
 import ./puzzle { Puzzle }
 
 // A party's weight grows each time that it's caught in a dead end. So the search turns to the
 // parties that make a wedding hard, and doesn't try every arrangement of the easy ones around them.
-pub type Guide { weights: List<F64>, rng: random.Rng }
+pub type Guide { weights: List<F64>, rng: random.Rng, pub readonly cliques: List<List<Size>> }
 
 pub fn Guide.new(puzzle: Puzzle, seed: Int) -> Guide {
   Guide {
@@ -13,6 +14,7 @@ pub fn Guide.new(puzzle: Puzzle, seed: Int) -> Guide {
       at => F64(puzzle.sizes[at] + puzzle.rivals[at].size),
     ),
     rng: random.new(seed),
+    cliques: cliques.find(puzzle),
   }
 }
 

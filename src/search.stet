@@ -18,7 +18,11 @@ pub fn search(take puzzle: Puzzle, edit guide: Guide, edit budget: Budget) -> Ou
       if solves(old puzzle, plan) { solves(puzzle, plan) }
     }
 
-    if has_shortage(puzzle, edit guide) { return :impossible }
+    if find_shortage(puzzle, guide.cliques) is some(is_stuck) {
+      guide.blame_all(is_stuck)
+      return :impossible
+    }
+
     party = guide.next_party(puzzle) else return :found(List.filled(puzzle.sizes.size, 0))
     table = guide.next_table(puzzle, party) else {
       prove every plan: List<Size> {
@@ -45,16 +49,21 @@ pub fn search(take puzzle: Puzzle, edit guide: Guide, edit budget: Budget) -> Ou
   :undecided
 }
 
-fn has_shortage(puzzle: Puzzle, edit guide: Guide) -> Bool {
-  claim if result { is_unsolvable(puzzle) }
+// Returns some parties that are too many for their tables.
+fn find_shortage(puzzle: Puzzle, cliques: [List<Size>]) -> List<Bool>? {
+  claim if result is not none { is_unsolvable(puzzle) }
 
   for block in 1..=(puzzle.sizes.max() else 0) {
-    needs = puzzle.sizes.map(size => size / block)
-    is_stuck = bottleneck.find(puzzle, needs, puzzle.room.map(room => room / block)) else continue
+    is_stuck = bottleneck.of_seats(puzzle, block) else continue
     if not shortage.lacks_seats(puzzle, is_stuck, block) { panic("a bottleneck has enough seats") }
-    guide.blame_all(is_stuck)
-    return true
+    return is_stuck
   }
 
-  false
+  for clique in cliques {
+    is_stuck = bottleneck.of_tables(puzzle, clique) else continue
+    if not shortage.lacks_tables(puzzle, is_stuck) { panic("a bottleneck has enough tables") }
+    return is_stuck
+  }
+
+  none
 }

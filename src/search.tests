@@ -37,3 +37,9 @@ test "parties and tables that are alike aren't tried in every order" {
   sizes = List.filled(12, Size(4)) + List.filled(10, Size(3))
   expect outcome(without_rivals(sizes, List.filled(8, 10))) == :impossible
 }
+
+test "counting shows in one step that 13 rivals don't fit 12 different tables" {
+  everyone = List.filled_by(13, party => Size(party))
+  rivals = everyone.map(party => everyone.filter(other => other != party))
+  expect outcome(Puzzle(List.filled(13, 1), everyone[1..], rivals), steps: 1) == :impossible
+}

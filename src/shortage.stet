@@ -20,6 +20,63 @@ pub fn lacks_seats(puzzle: Puzzle, is_counted: [Bool], block: Int) -> Bool {
   count_blocks(puzzle.sizes, is_counted, block) > count_blocks(puzzle.room, is_used, block)
 }
 
+// Says whether the counted parties are all each other's rivals, and outnumber their tables.
+pub fn lacks_tables(puzzle: Puzzle, is_counted: [Bool]) -> Bool {
+  require is_counted.size == puzzle.sizes.size
+  claim if result { is_unsolvable(puzzle) }
+
+  parties = positions(is_counted)
+  is_used = tables_open_to(puzzle, is_counted)
+  tables = positions(is_used)
+  if not is_clique(puzzle, parties) { return false }
+  prove every plan: List<Size> {
+    if solves(puzzle, plan) { parties.size <= tables.size }
+  } by {
+    prove stays_within(puzzle.sizes, plan, is_counted, is_used)
+    prove every party in parties { puzzle.sizes[party] > 0 }
+    prove every party in parties { is_used.get(plan[party]) == true }
+    prove every party in parties { tables.has(plan[party]) }
+    prove every j in 0..parties.size {
+      every i in 0..j { plan[parties[i]] != plan[parties[j]] }
+    }
+
+    pigeonhole(parties, party => plan.get(party) else 0, tables)
+  }
+
+  parties.size > tables.size
+}
+
+fn positions(marks: [Bool]) -> List<Size> {
+  claim every at in result { at < marks.size and marks[at] }
+  claim every at in 0..marks.size {
+    if marks[at] { result.has(at) }
+  }
+
+  var found = List<Size>()
+  for at, is_marked in marks {
+    if is_marked { found.push(at) }
+  }
+
+  found
+}
+
+fn is_clique(puzzle: Puzzle, parties: [Size]) -> Bool {
+  claim if result {
+    every j in 0..parties.size {
+      puzzle.sizes[parties[j]] > 0 and every i in 0..j { puzzle.rivals[parties[j]].has(parties[i]) }
+    }
+  }
+
+  for j, party in parties {
+    if not puzzle.is_waiting(party) { return false }
+    for i in 0..j {
+      if not puzzle.rivals[party].has(parties[i]) { return false }
+    }
+  }
+
+  true
+}
+
 spec fn stays_within(sizes: [Size], plan: [Size], is_counted: [Bool], is_used: [Bool]) -> Bool {
   plan.size == sizes.size and is_counted.size == sizes.size and every party in 0..sizes.size {
     if is_counted[party] and sizes[party] > 0 { is_used.get(plan[party]) == true }
