@@ -20,6 +20,28 @@ pub fn attempt(
   claim if result is :found(seating) { works(wedding, requests, seating) }
   claim if result is :impossible { not is_workable(wedding, requests) }
 
+  outcome = search_wedding(wedding, requests, round, deadline)
+  if outcome is not :undecided { return outcome }
+
+  // The other kinds of request make parties and tables differ, so that the search has to try each.
+  // If the trouble is only in the parties' sizes, that's far quicker to prove without them.
+  ties = requests.filter(request => request.wish is :together)
+  if ties.size < requests.size and search_wedding(wedding, ties, round, deadline) is :impossible {
+    return :impossible
+  }
+
+  :undecided
+}
+
+fn search_wedding(
+  wedding: Wedding,
+  requests: [Request],
+  round: Int,
+  deadline: MonotonicTime,
+) -> Outcome {
+  claim if result is :found(seating) { works(wedding, requests, seating) }
+  claim if result is :impossible { not is_workable(wedding, requests) }
+
   parties = Parties(wedding, requests)
   puzzle = to_puzzle(wedding, requests, parties)
   steps = (steps_per_party * puzzle.sizes.size + 1) << round
