@@ -36,7 +36,7 @@ fn chart(wedding: Wedding, seating: [Size]) -> List<Text> {
     if at > 0 { lines.push("") }
     features = if table.features.is_empty() { "" } else { " ({table.features.join(", ")})" }
     taken = seating.count(each => each == at)
-    lines.push("Table {table.name}: {taken} of {seats(table.seats)}{features}")
+    lines.push("Table {table.name}: {taken.with_commas()} of {seats(table.seats)}{features}")
     lines.append(entries[at])
   }
 
