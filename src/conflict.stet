@@ -29,8 +29,6 @@ pub fn trim(
   var suspects = Suspects { requests, is_needed: List.filled(requests.size, false) }
   var round = first_round
   while suspects.is_needed.has(false) and not budget.has_passed(deadline) {
-    invariant is_sound(suspects, wedding, requests)
-
     suspects.sweep(wedding, proof_only(requests), round, deadline)
     round += 1
   }
@@ -64,8 +62,6 @@ fn Suspects.sweep(
 
   var from: Size = 0, run = @requests.size
   while from < @requests.size and not budget.has_passed(deadline) {
-    invariant is_sound(self, wedding, all) and (run >= 1 or @requests.is_empty())
-
     if @is_needed[from] {
       from += 1
       continue
@@ -82,7 +78,6 @@ fn Suspects.sweep(
     } else if length > 1 {
       run = length / 2
     } else {
-      prove rest == @requests.without(from)
       @is_needed[from] = outcome is :found(_)
       from += 1
     }

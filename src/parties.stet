@@ -51,12 +51,7 @@ pub fn Parties.sizes(self) -> List<Size> {
   claim every party, size in result { size == @of_guest.count(each => each == party) }
 
   var sizes = List.filled(@leaders.size, Size(0))
-  for guest, party in @of_guest {
-    invariant sizes.size == @leaders.size
-    invariant every at, size in sizes { size == @of_guest[..guest].count(each => each == at) }
-
-    sizes[party] += 1
-  }
+  for party in @of_guest { sizes[party] += 1 }
 
   sizes
 }
@@ -133,13 +128,7 @@ fn Ties.leader(self, guest: Size) -> Size {
   }
 
   var at = guest
-  while @earlier[at] != at {
-    invariant every seating: List<Size> {
-      if keeps(self, seating) { seating.get(at) == seating.get(guest) }
-    }
-
-    at = @earlier[at]
-  }
+  while @earlier[at] != at { at = @earlier[at] }
 
   at
 }

@@ -120,11 +120,6 @@ pub fn Puzzle.after_seating(self, party: Size, table: Size) -> Puzzle {
   }
 
   for rival in @rivals[party] {
-    invariant rest.sizes == @sizes.with_item_at(party, 0)
-    invariant every plan: List<Size> {
-      if solves(self, plan) and plan[party] == table { solves(rest, plan) }
-    }
-
     if rest.is_waiting(rival) { rest.forbid(rival, table) }
   }
 

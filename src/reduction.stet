@@ -13,13 +13,6 @@ pub fn to_puzzle(wedding: Wedding, requests: [Request], parties: Parties) -> Puz
 
   var puzzle = without_needs(wedding, requests, parties)
   for request in requests {
-    invariant puzzle.sizes.size == parties.leaders.size and puzzle.room.size == wedding.tables.size
-    invariant every seating: List<Size> {
-      if is_candidate(wedding, requests, parties, seating) {
-        solves(puzzle, plan_of(parties, seating))
-      }
-    }
-
     match request.wish {
       :together => {}  // The parties stand for these.
       :apart => if party_named_twice(parties, request.guests) is some(party) {

@@ -14,6 +14,7 @@ pub fn search(take puzzle: Puzzle, edit guide: Guide, edit budget: Budget) -> Ou
   claim if result is :impossible { is_unsolvable(old puzzle) }
 
   while budget.spend_step() {
+    // Nothing that has been ruled out was part of a solution.
     invariant every plan: List<Size> {
       if solves(old puzzle, plan) { solves(puzzle, plan) }
     }

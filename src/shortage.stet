@@ -32,14 +32,6 @@ pub fn lacks_tables(puzzle: Puzzle, is_counted: [Bool]) -> Bool {
   prove every plan: List<Size> {
     if solves(puzzle, plan) { parties.size <= tables.size }
   } by {
-    prove stays_within(puzzle.sizes, plan, is_counted, is_used)
-    prove every party in parties { puzzle.sizes[party] > 0 }
-    prove every party in parties { is_used.get(plan[party]) == true }
-    prove every party in parties { tables.has(plan[party]) }
-    prove every j in 0..parties.size {
-      every i in 0..j { plan[parties[i]] != plan[parties[j]] }
-    }
-
     pigeonhole(parties, party => plan.get(party) else 0, tables)
   }
 
@@ -92,7 +84,6 @@ fn tables_open_to(puzzle: Puzzle, is_counted: [Bool]) -> List<Bool> {
 
   var is_open = List.filled(puzzle.room.size, false)
   for party in 0..is_counted.size {
-    invariant is_open.size == puzzle.room.size
     invariant every earlier in 0..party {
       every table in 0..is_open.size {
         if is_counted[earlier] and puzzle.is_waiting(earlier) and puzzle.can_sit(earlier, table) {
@@ -165,17 +156,6 @@ proof fn blocks_fit(puzzle: Puzzle, plan: [Size], is_counted: [Bool], is_used: [
     <= blocks(puzzle.room, is_used, block, is_used.size)
 
   blocks_arrive(puzzle.sizes, plan, is_counted, is_used, block, plan.size)
-  prove every table in 0..is_used.size {
-    early_load(puzzle.sizes, plan, table, plan.size) / block <= puzzle.room[table] / block
-  } by {
-    prove early_load(puzzle.sizes, plan, table, plan.size) == load(puzzle.sizes, plan, table)
-  }
-
-  sum_le(
-    range_list(0, is_used.size),
-    table => blocks_in(early_load(puzzle.sizes, plan, table, plan.size), is_used.get(table), block),
-    table => blocks_in(puzzle.room.get(table) else 0, is_used.get(table), block),
-  )
 }
 
 // As each party sits down, its table gains at least as many whole blocks as the party has.

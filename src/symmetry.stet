@@ -29,8 +29,6 @@ fn tables_like(puzzle: Puzzle, party: Size, table: Size) -> List<Size> {
 
   var tables = List<Size>()
   for other in 0..puzzle.room.size {
-    invariant every found in tables { never_sits(puzzle, party, found) }
-
     if are_tables_alike(puzzle, table, other) {
       prove every plan: List<Size> {
         if solves(puzzle, plan) { plan[party] != other }
@@ -54,10 +52,6 @@ fn parties_like(puzzle: Puzzle, party: Size, tables: ProofOnly<List<Size>>) -> L
 
   var twins: List<Size> = [party]
   for other in 0..puzzle.sizes.size {
-    invariant every twin in twins {
-      every table in tables { never_sits(puzzle, twin, table) }
-    }
-
     if other != party and are_parties_alike(puzzle, party, other) {
       prove every plan: List<Size> {
         if solves(puzzle, plan) { not tables.has(plan[other]) }
@@ -111,12 +105,6 @@ proof fn tables_can_swap(puzzle: Puzzle, plan: [Size], first: Size, second: Size
 
   prove every table in 0..puzzle.room.size {
     load(puzzle.sizes, swapped, table) == load(puzzle.sizes, plan, exchanged(table, first, second))
-  } by {
-    sum_same(
-      range_list(0, plan.size),
-      party => share(puzzle.sizes, swapped, table, party),
-      party => share(puzzle.sizes, plan, exchanged(table, first, second), party),
-    )
   }
 }
 
@@ -128,12 +116,14 @@ proof fn parties_can_swap(puzzle: Puzzle, plan: [Size], first: Size, second: Siz
   spec swapped = halfway.with_item_at(second, plan[first])
   claim solves(puzzle, swapped)
 
-  only_sits_where_it_can(puzzle, plan, first)
-  only_sits_where_it_can(puzzle, plan, second)
+  only_sits_where_it_can(puzzle, plan, first)   // So the second can have the first's table,
+  only_sits_where_it_can(puzzle, plan, second)  // and the first can have the second's.
   prove every table in 0..puzzle.room.size {
     load(puzzle.sizes, swapped, table) == load(puzzle.sizes, plan, table)
   } by {
     load_after_move(puzzle.sizes, plan, first, plan[second], table)
+
+    // The second move undoes what the first did to the load.
     load_after_move(puzzle.sizes, halfway, second, plan[first], table)
   }
 }

@@ -72,7 +72,6 @@ fn Wedding.has_room_for(self, seating: [Size]) -> Bool {
   if seating.size != @guests.size or seating.any(at => at >= @tables.size) { return false }
   var taken = List.filled(@tables.size, 0)
   for guest, at in seating {
-    invariant taken.size == @tables.size
     invariant every table in 0..taken.size {
       taken[table] == seating[..guest].count(each => each == table)
     }
