@@ -17,3 +17,17 @@
 5. The requests that are named as a conflict are ours, and really can't all be met.
 6. Dropping any one request of a trimmed conflict makes the rest of it workable.
 7. A search that runs out of time says so, and claims nothing that it hasn't established.
+
+## Other rules
+- One line is one request, however many guests it names, so a conflict keeps or drops it whole.
+- A conflict lists its requests in the file's order. It may not be the smallest one there is.
+- A need for a feature that no table has is a conflict, and not a mistake in the file.
+- A file with no guests is a mistake. So is a request that names an unknown guest or one guest twice,
+  and a `together` or `apart` with only one guest. Mistakes in requests' names are only reported once
+  the other lines are right.
+- No two tables, and no two households, can have the same name. A table may have 0 seats.
+- The same file always gets the same answer, unless time runs out.
+- The search leans toward the emptiest table, but a chart needn't be balanced. A guest may be alone at
+  a table, and empty tables are listed too.
+- The time limit covers searching and trimming, but not reading the file.
+- Charts, conflicts and timeouts go to standard output, and mistakes to standard error.
