@@ -23,9 +23,9 @@ type Line { number: Int, text: Text, keyword: Keyword, label: Text, items: List<
 pub fn parse(text: Str) -> WeddingFile {
   var reader = Reader {}, mistakes = List<Mistake>(), wishes = List<(Wish, Line)>()
   for index, written in text.trim_prefix("\u{FEFF}").lines() {
-    content = without_comment(with_single_spaces(written))
-    if content.is_empty() { continue }
     {
+      content = without_comment(index + 1, with_single_spaces(written))
+      if content.is_empty() { continue }
       line = split_line(index + 1, content)
       match line.keyword {
         :table => reader.add_table(line)
@@ -63,9 +63,21 @@ fn with_single_spaces(line: Str) -> Text {
 }
 
 // A # that's joined to a word, as in "table #1", only begins a comment at the start of a line.
-fn without_comment(line: Str) -> Text {
-  if line.starts_with("#") { "" } else { line.cut_text(" # ").0.trim_suffix(" #") }
+// What follows a # is refused if it could be the rest of a name or of a list, as in "Guest # 1".
+fn without_comment(number: Int, line: Str) -> Text {
+  if line.starts_with("#") { return "" }
+  (content, rest) = line.cut_text(" # ")
+  if rest is some(comment) and (comment.has(',') or starts_with_digit(comment)) {
+    fail Mistake { line: number, message: unclear_comment }
+  }
+
+  content.trim_suffix(" #")
 }
+
+const unclear_comment =
+  "this # may not be a comment: write a name as \"Guest #1\", or give the comment its own line"
+
+fn starts_with_digit(text: Str) -> Bool { text.get(0) is some(first) and first.is_digit() }
 
 fn split_line(number: Int, text: Str) -> Line {
   (head, list) = text.cut(':')

@@ -50,6 +50,22 @@ test "a line of the wrong form is shown the right one" {
     == ["1: expected a line like \"guests: Ann, Bob\""]
 }
 
+test "a comment can't swallow part of a name or of a list" {
+  line = each(
+    "guests: Guest # 1, Guest # 2, Cy",
+    "guests: Cy, Guest # 1",
+    "guests: Ann # a friend, Bob # a cousin",
+    "table 1: 8 # the big one, ramp",
+    "apart: Ann, Bob # divorced, Cy",
+  )
+  expect mistakes_in(line) == ["1: {unclear_comment}"]
+}
+
+test "a # that's plainly a comment, or plainly part of a name, is read that way" {
+  file = parse("# 1. Friends, and family\nguests: Guest #1, Guest# 2 # diet: vegan\nguests: Cy #")
+  expect file.wedding.guests == ["Guest #1", "Guest# 2", "Cy"]
+}
+
 test "a table's seats are a whole number" {
   seats = each("-1", "2.5", "eight", "window", "99999999999999999999")
   expect mistakes_in("table 1: {seats}") == ["1: expected a number of seats, but found \"{seats}\""]
