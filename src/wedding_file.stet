@@ -93,6 +93,11 @@ fn split_line(number: Int, text: Str) -> Line {
     fail Mistake { line: number, message: "expected a line like \"{keyword.example}\"" }
   }
 
+  // "needs ramp, shade" would otherwise ask for one feature, which no table can have.
+  if keyword is :table | :needs and (label else "").has(',') {
+    fail Mistake { line: number, message: "name only one before the colon, with a line for each" }
+  }
+
   Line { number, text, keyword, label: label else "", items }
 }
 
@@ -119,6 +124,10 @@ fn Reader.add_table(edit self, line: Line) {
   seats = parse_seats(line.items[0])
     else fail line.mistake("expected a number of seats, but found \"{line.items[0]}\"")
 
+  if has_split_seats(line) {
+    fail line.mistake("write the seats as one number with no comma in it, as in \"1200 seats\"")
+  }
+
   var features = List<Text>()
   for name in line.items[1..] { features.push_unique(@feature(name)) }
   @wedding.tables.push(Table { name: line.label, seats, features })
@@ -128,6 +137,15 @@ fn Reader.add_table(edit self, line: Line) {
 fn parse_seats(text: Str) -> Size? {
   Size.of(try text.lower_ascii().trim_suffix(" seats").trim_suffix(" seat").parse_digits(10))
 }
+
+// "1,200 seats" would otherwise be one seat, and a feature called "200 seats".
+fn has_split_seats(line: Line) -> Bool {
+  (first, rest) = (line.text.cut(':').1 else "").trim().cut(',')
+  (is_number(first) and starts_with_digit(rest else ""))
+    or line.items[1..].any(item => not is_number(item) and parse_seats(item) is not none)
+}
+
+fn is_number(text: Str) -> Bool { text.bytes.all(byte => byte.is_digit()) }
 
 fn Reader.add_household(edit self, line: Line) {
   reserve_label(edit @household_lines, line)

@@ -71,6 +71,27 @@ test "a table's seats are a whole number" {
   expect mistakes_in("table 1: {seats}") == ["1: expected a number of seats, but found \"{seats}\""]
 }
 
+test "a comma can't cut a table's seats short" {
+  seats =
+    each("1,200 seats", "1,200", "1,200 chairs, ramp", "2,5", "1, 200 Seats", "2, ramp, 8 seats")
+  expect mistakes_in("table 1: {seats}")
+    == ["1: write the seats as one number with no comma in it, as in \"1200 seats\""]
+}
+
+test "a feature may still be a number, or begin with one" {
+  tables = parse("table 1: 8, 12, 2 high chairs\ntable 2: 8 seats,2nd floor").wedding.tables
+  expect tables == [
+    Table { name: "1", seats: 8, features: ["12", "2 high chairs"] },
+    Table { name: "2", seats: 8, features: ["2nd floor"] },
+  ]
+}
+
+test "a list of tables or of features isn't taken for one name" {
+  expect mistakes_in(each("table 1, 2, 3: 8", "needs ramp, shade: Ann"))
+    == ["1: name only one before the colon, with a line for each"]
+  expect parse("household Lee, Sr.: Ann").wedding.households[0].name == "Lee, Sr."
+}
+
 test "a name can't be given twice, and each line's mistake is reported" {
   expect mistakes_in("table A: 1\ntable a: 2\nhousehold L: Ann\nhousehold L: Bob\nguests: ANN") == [
     "2: table \"a\" is already on line 1",
