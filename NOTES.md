@@ -28,6 +28,7 @@
 - No two tables, and no two households, can have the same name. A table may have 0 seats.
 - A table's seats have no comma, so `1,200` is a mistake, and so is a feature such as `200 seats`. A
   comma before the colon of a `table` or a `needs` line is a mistake too.
+- Lines end with LF or CR LF. Any other line break between two parts of a line is a mistake.
 - The same file always gets the same answer, unless time runs out.
 - The search leans toward the emptiest table, but a chart needn't be balanced. A guest may be alone at
   a table, and empty tables are listed too.

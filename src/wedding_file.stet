@@ -24,6 +24,7 @@ pub fn parse(text: Str) -> WeddingFile {
   var reader = Reader {}, mistakes = List<Mistake>(), wishes = List<(Wish, Line)>()
   for index, written in text.trim_prefix("\u{FEFF}").lines() {
     {
+      refuse_inner_break(index + 1, written)
       content = without_comment(index + 1, with_single_spaces(written))
       if content.is_empty() { continue }
       line = split_line(index + 1, content)
@@ -50,6 +51,17 @@ pub fn parse(text: Str) -> WeddingFile {
 
   if not mistakes.is_empty() { fail Mistakes { all: mistakes } }
   WeddingFile { wedding: reader.wedding, requests }
+}
+
+// Some editors show these as the end of a line and others don't, so there's no telling where a
+// comment or a name was meant to stop.
+fn refuse_inner_break(number: Int, line: Str) {
+  for c in unicode.trim(line).chars {
+    if c is '\r' | '\u{B}' | '\u{C}' | '\u{85}' | '\u{2028}' | '\u{2029}' {
+      message = "there's an unusual line break here: save the file with LF or CR LF line endings"
+      fail Mistake { line: number, message }
+    }
+  }
 }
 
 // Text that's pasted from a document may have tabs or no-break spaces, which look like any other.

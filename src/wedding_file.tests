@@ -66,6 +66,14 @@ test "a # that's plainly a comment, or plainly part of a name, is read that way"
   expect file.wedding.guests == ["Guest #1", "Guest# 2", "Cy"]
 }
 
+test "an unusual line break can't hide a request, or join two guests" {
+  line_break = each("\r", "\u{B}", "\u{C}", "\u{85}", "\u{2028}", "\u{2029}")
+  (first, second) = each(("# Feuds", "apart: Ann, Bob"), ("guests: Cy", "Di"))
+  expect mistakes_in("guests: Ann, Bob\n{first}{line_break}{second}")
+    == ["2: there's an unusual line break here: save the file with LF or CR LF line endings"]
+  expect mistakes_in("{line_break}guests: Ann{line_break}\r\n") == []
+}
+
 test "a table's seats are a whole number" {
   seats = each("-1", "2.5", "eight", "window", "99999999999999999999")
   expect mistakes_in("table 1: {seats}") == ["1: expected a number of seats, but found \"{seats}\""]
