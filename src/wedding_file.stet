@@ -101,7 +101,7 @@ fn split_line(number: Int, text: Str) -> Line {
 
   items = (list else "").split(',').map(item => Text(item.trim()))
   if keyword.has_label != (label is not none)
-      or items.any(item => item.is_empty() or item.has(':')) {
+      or items.any(item => name_key(item).is_empty() or item.has(':')) {
     fail Mistake { line: number, message: "expected a line like \"{keyword.example}\"" }
   }
 
@@ -113,9 +113,20 @@ fn split_line(number: Int, text: Str) -> Line {
   Line { number, text, keyword, label: label else "", items }
 }
 
+// Two names are the same if they have the same key. Pasted text may have characters that don't
+// show, such as direction marks, and those mustn't make a second guest or a second feature.
+fn name_key(name: Str) -> Text {
+  var visible = ""
+  for c in name.chars {
+    if not unicode.is_default_ignorable(c) and not c.is_unsafe_to_print() { visible.push_char(c) }
+  }
+
+  unicode.name_key(with_single_spaces(visible))
+}
+
 fn Line.mistake(self, message: Str) -> Mistake { Mistake { line: @number, message } }
 
-// The wedding so far, and its names by `unicode.name_key`.
+// The wedding so far, and its names by `name_key`.
 type Reader {
   wedding: Wedding = Wedding { guests: [], households: [], tables: [] },
   guests: Map<Text, KnownGuest> = Map(),
@@ -127,9 +138,7 @@ type Reader {
 type KnownGuest { position: Size, line: Int }
 
 // Returns the spelling that the file first used for this feature.
-fn Reader.feature(edit self, name: Str) -> Text {
-  @features.get_or_insert(unicode.name_key(name), name)
-}
+fn Reader.feature(edit self, name: Str) -> Text { @features.get_or_insert(name_key(name), name) }
 
 fn Reader.add_table(edit self, line: Line) {
   reserve_label(edit @table_lines, line)
@@ -166,7 +175,7 @@ fn Reader.add_household(edit self, line: Line) {
 }
 
 fn reserve_label(edit lines: Map<Text, Int>, line: Line) {
-  first = lines.get_or_insert(unicode.name_key(line.label), line.number)
+  first = lines.get_or_insert(name_key(line.label), line.number)
   if first != line.number {
     fail line.mistake("{line.keyword.name} \"{line.label}\" is already on line {first}")
   }
@@ -176,7 +185,7 @@ fn reserve_label(edit lines: Map<Text, Int>, line: Line) {
 fn Reader.add_guests(edit self, line: Line) -> List<Size> {
   var added = List<Size>()
   for name in line.items {
-    key = unicode.name_key(name)
+    key = name_key(name)
     if @guests.get(key) is some(known) {
       fail line.mistake("there's already a guest named \"{name}\", on line {known.line}")
     }
@@ -193,8 +202,7 @@ fn Reader.add_guests(edit self, line: Line) -> List<Size> {
 fn Reader.request(self, wish: Wish, line: Line) -> Request {
   var guests = Set<Size>()
   for name in line.items {
-    known = @guests.get(unicode.name_key(name))
-      else fail line.mistake("there's no guest named \"{name}\"")
+    known = @guests.get(name_key(name)) else fail line.mistake("there's no guest named \"{name}\"")
 
     if not guests.add(known.position) { fail line.mistake("\"{name}\" is named twice") }
   }

@@ -41,6 +41,15 @@ test "names match whatever their case, spacing or way of typing an accent" {
   expect file.requests[0].wish == :needs("Near Exit") and file.requests[0].guests == [0]
 }
 
+test "a character that doesn't show makes no new feature or guest" {
+  hidden = each("\u{200B}", "\u{200E}", "\u{202C}", "\u{AD}", "\u{FEFF}", "\u{1A}")
+  file = parse("table 1: 2, near exit\nguests: Ann{hidden}\nneeds near {hidden} exit{hidden}: Ann")
+  expect file.requests[0].wish == :needs("near exit") and file.requests[0].guests == [0]
+  expect mistakes_in("guests: Ann, {hidden}Ann")
+    == ["1: there's already a guest named \"{hidden}Ann\", on line 1"]
+  expect mistakes_in("guests: Ann, {hidden}") == ["1: expected a line like \"guests: Ann, Bob\""]
+}
+
 test "a line of the wrong form is shown the right one" {
   expect mistakes_in("seat Ann: 1")
     == ["1: a line has to begin with one of: table, household, guests, together, apart, needs"]
