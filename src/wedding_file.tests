@@ -1,3 +1,7 @@
+import random
+import ./model { random_requests, random_wedding }
+import ./typist { type_out, with_awkward_names }
+
 const every_kind = """
   # Requests may come before the guests that they name.
   together: Ann, Cy
@@ -31,6 +35,16 @@ test "every kind of line is read" {
     Request { wish: :apart, guests: [1, 2, 3], line: 8, text: "apart: Bob, Cy, Di" },
     Request { wish: :needs("near exit"), guests: [3], line: 9, text: "needs near exit: Di" },
   ]
+}
+
+test "every table, seat, guest and request is read as it was written" (seed: u32) {
+  var rng = random.new(seed)
+  for _ in 0..10 {
+    var wedding = with_awkward_names(edit rng, random_wedding(edit rng))
+    for edit table in wedding.tables { table.seats = rng.below(1 << rng.below(56)) }
+    typed = type_out(edit rng, wedding, random_requests(edit rng, wedding))
+    expect parse(typed.text) == WeddingFile { wedding, requests: typed.requests }
+  }
 }
 
 test "names match whatever their case, spacing or way of typing an accent" {
