@@ -1,6 +1,10 @@
 // These tests run the real main on a simulated machine.
+import random
 import server/scenarios { CommandResult, run_command, write_file }
 import ./conflict { Conflict }
+import ./model { has_seating, random_requests, random_wedding }
+import ./printout { expect_good_chart, expect_true_conflict }
+import ./typist { type_out, with_awkward_names }
 
 const plan = """
   table Garden: 3, near exit
@@ -39,6 +43,25 @@ test "a conflict is named, and exits with 1" with scenarios {
     expect result.exit_code == 1 and result.stderr == ""
     expect result.stdout.lines().filter(line => line.starts_with("  line"))
       == ["  line 6: together: Cy, Ed", "  line 8: apart: Ed, Cy"]
+  })
+}
+
+test "what's printed is true of the wedding that was typed" (seed: u32) with scenarios {
+  with_tool(() => {
+    var rng = random.new(seed)
+    for _ in 0..5 {
+      wedding = with_awkward_names(edit rng, random_wedding(edit rng))
+      typed = type_out(edit rng, wedding, random_requests(edit rng, wedding))
+      result = run_command("-", input: typed.text)
+      expect result.stderr == ""
+      if has_seating(wedding, typed.requests) {
+        expect result.exit_code == 0
+        expect_good_chart(wedding, typed.requests, result.stdout)
+      } else {
+        expect result.exit_code == 1
+        expect_true_conflict(wedding, typed.requests, result.stdout, is_trimmed: true)
+      }
+    }
   })
 }
 

@@ -12,15 +12,21 @@ FEATURES = ["near exit", "wheelchair space", "quiet"]
 class Wedding:
     def __init__(self):
         self.tables = {}  # name: (seats, features)
-        self.households = []  # lists of guests
+        self.households = []  # lists of guests, where one alone goes on a `guests:` line
         self.requests = []  # lines
 
     def run(self, requests, limit="5m"):
         lines = list(requests)
         for name, (seats, features) in self.tables.items():
             lines.append(f"table {name}: " + ", ".join([str(seats)] + features))
+        singles = []
         for members in self.households:
-            lines.append(f"household {members[0]}: " + ", ".join(members))
+            if len(members) > 1:
+                lines.append(f"household {members[0]}: " + ", ".join(members))
+            else:
+                singles += members
+        for at in range(0, len(singles), 7):
+            lines.append("guests: " + ", ".join(singles[at : at + 7]))
         command = [os.environ["PROGRAM"], "-", "--time-limit", limit]
         return subprocess.run(command, input="\n".join(lines), capture_output=True, text=True)
 
@@ -31,8 +37,9 @@ class Wedding:
         for block in result.stdout.split("\n\n"):
             heading, *rows = block.splitlines()
             table = heading.removeprefix("Table ").split(":")[0]
-            guests = [guest for row in rows for guest in row.split(": ")[1].split(", ")]
+            guests = [guest for row in rows for guest in row.strip().split(": ")[-1].split(", ")]
             assert len(guests) <= self.tables[table][0], block
+            assert f": {len(guests):,} of {self.tables[table][0]:,} seat" in heading, block
             assert table not in table_of.values(), table
             for guest in guests:
                 assert guest not in table_of, guest

@@ -1,0 +1,65 @@
+// Reads what the command printed, as its user would, and judges that by trying every seating.
+import ./model { has_seating, is_good }
+import ./wedding { Request, Table, Wedding }
+
+pub fn expect_good_chart(wedding: Wedding, requests: [Request], printed: Str) {
+  blocks = printed.split_text("\n\n").list()
+  expect blocks.size == wedding.tables.size
+  var table_of = Map<Text, Size>()
+  for at, block in blocks {
+    lines = block.lines()
+    names = lines[1..].flat_map(row => guests_on(wedding, row))
+    expect lines[0] == heading(wedding.tables[at], names.size)
+    for name in names {
+      expect wedding.guests.has(name) and not table_of.has(name)
+      table_of[name] = at
+    }
+  }
+
+  expect is_good(wedding, requests, wedding.guests.filter_map(name => table_of.get(name)))
+}
+
+fn heading(table: Table, taken: Int) -> Text {
+  seats = if table.seats == 1 { "1 seat" } else { "{table.seats} seats" }
+  features = if table.features.is_empty() { "" } else { " ({table.features.join(", ")})" }
+  "Table {table.name}: {taken} of {seats}{features}"
+}
+
+// A row is a whole household under its own name, or else a guest who has none.
+fn guests_on(wedding: Wedding, row: Str) -> List<Text> {
+  expect row.starts_with("  ")
+  (first, rest) = row[2..].cut_text(": ")
+  list = rest else {
+    expect wedding.households.all(each => each.members.all(guest => wedding.guests[guest] != first))
+    return [first]
+  }
+
+  names = list.split_text(", ").map(name => Text(name))
+  expect wedding.households.any(
+    each => each.name == first and each.members.map(guest => wedding.guests[guest]) == names
+  )
+  names
+}
+
+pub fn expect_true_conflict(wedding: Wedding, requests: [Request], printed: Str, is_trimmed: Bool) {
+  expect printed.starts_with("No seating is possible")
+  rows = printed.lines().filter(line => line.starts_with("  line ")).map(line => Text(line))
+  named = requests.filter(request => rows.has(row_for(request)))
+  expect rows == named.map(request => row_for(request))
+  expect not has_seating(wedding, named)
+  if named.size > 1 { expect printed.contains("these {named.size} requests") }
+
+  expect printed.contains("even with no requests") == named.is_empty()
+  if named.is_empty() {
+    has_enough_seats = wedding.tables.sum(table => table.seats) >= wedding.guests.size
+    expect printed.contains("There are enough seats") == has_enough_seats
+  }
+
+  expect printed.contains("ran out of time") == not is_trimmed
+  expect printed.contains("Drop any one") == (is_trimmed and named.size > 1)
+  if is_trimmed {
+    expect named.all(dropped => has_seating(wedding, named.filter(request => request != dropped)))
+  }
+}
+
+fn row_for(request: Request) -> Text { "  line {request.line}: {request.text}" }
