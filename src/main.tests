@@ -1,9 +1,11 @@
 // These tests run the real main on a simulated machine.
 import random
+import system { FakeEnv, FakeStdin, FakeStdout }
 import server/scenarios { CommandResult, run_command, write_file }
 import ./conflict { Conflict }
 import ./model { has_seating, random_requests, random_wedding }
 import ./printout { expect_good_chart, expect_true_conflict }
+import ./ticking { TickingClock }
 import ./typist { type_out, with_awkward_names }
 
 const plan = """
@@ -71,6 +73,39 @@ test "running out of time has its own exit codes" with scenarios {
     result = run_command("plan --time-limit 0s")
     expect result.exit_code == 3 and result.stdout.starts_with("The search ran out of time")
   })
+}
+
+// A scene's clock stands still while main computes, so this calls it directly.
+fn run_against_the_clock(input: Str, limit: Duration) -> CommandResult {
+  with Clock = TickingClock(),
+      Env = FakeEnv { arguments: ["-", "--time-limit", "{limit}"], trusts_arguments: true },
+      Stdin = FakeStdin(input),
+      Stdout = FakeStdout() {
+    exit_code = main()
+    CommandResult { exit_code, stdout: Stdout.out.utf8_lossy() }
+  }
+}
+
+test "as the time limit grows, the exit code goes from 3 to 4 to 1, and the words agree" {
+  text = "{plan}\napart: Cy, Di\napart: Ed, Cy"
+  file = wedding_file.parse(text)
+  var exit_codes = List<Int>()
+  for ms in 0..1000 {
+    limit = Duration.from_ms(ms)
+    result = run_against_the_clock(text, limit)
+    exit_codes.push(result.exit_code)
+    expect result.stdout.contains("ran out of time after {limit}") == (result.exit_code != 1)
+    if result.exit_code == 3 {
+      expect not result.stdout.contains("No seating is possible")
+    } else {
+      expect_true_conflict(file.wedding, file.requests, result.stdout, result.exit_code == 1)
+    }
+
+    if result.exit_code == 1 { break }
+  }
+
+  exit_codes.dedup()
+  expect exit_codes == [3, 4, 1]
 }
 
 fn refusal(messages: Str) -> CommandResult { CommandResult { exit_code: 2, stderr: messages } }

@@ -1,5 +1,6 @@
 import random
 import ./model { has_seating, is_good, random_requests, random_wedding }
+import ./ticking { TickingClock }
 import ./wedding_file
 
 // Judges everything that an answer says by trying every seating.
@@ -33,18 +34,6 @@ test "given time, every small wedding gets a chart or a trimmed conflict" (seed:
   }
 }
 
-// Moves on by a millisecond each time that it's read.
-type TickingClock { time: MonotonicTime }
-
-TickingClock is Clock {
-  forward now, monotonic_micros
-
-  fn monotonic(edit self) -> MonotonicTime {
-    @time += 1ms
-    @time
-  }
-}
-
 test "wherever time runs out, the answer is still true" {
   file = wedding_file.parse("""
     table 1: 3, shade
@@ -58,7 +47,7 @@ test "wherever time runs out, the answer is still true" {
     """)
   var stages = List<Text>()
   for limit in 0..100_000 {
-    with Clock = TickingClock { time: Clock.monotonic() } {
+    with Clock = TickingClock() {
       answer = solve(file.wedding, file.requests, Duration.from_ms(limit))
       expect_true(file.wedding, file.requests, answer)
       stages.push_unique(match answer {
@@ -72,4 +61,25 @@ test "wherever time runs out, the answer is still true" {
   }
 
   expect stages == ["out of time", "untrimmed", "trimmed"]
+}
+
+test "the time limit stops the work promptly, and never changes a final answer" (seed: u32) {
+  var rng = random.new(seed)
+  wedding = random_wedding(edit rng)
+  requests = random_requests(edit rng, wedding)
+  unhurried = solve(wedding, requests, 1m)
+  for limit in 0..100_000 {
+    with Clock = TickingClock() {
+      start = Clock.monotonic()
+      answer = solve(wedding, requests, Duration.from_ms(limit))
+
+      // Each loop that was running reads the clock once more on its way out.
+      expect Clock.monotonic() - start <= Duration.from_ms(limit + 6)
+      expect_true(wedding, requests, answer)
+      if is_final(answer) {
+        expect answer == unhurried
+        break
+      }
+    }
+  }
 }

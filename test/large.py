@@ -59,16 +59,19 @@ class Wedding:
                 feature = kind.removeprefix("needs ")
                 assert all(feature in self.tables[table][1] for table in tables), request
 
-    def expect_conflict(self, requests):
-        result = self.run(requests)
-        assert result.returncode == 1, result
+    def named_requests(self, requests, printed):
         conflict = []
-        for line in result.stdout.splitlines():
+        for line in printed.splitlines():
             if line.startswith("  line "):
                 number, text = line.removeprefix("  line ").split(": ", 1)
                 assert requests[int(number) - 1] == text, line
                 conflict.append(text)
+        return conflict
 
+    def expect_conflict(self, requests):
+        result = self.run(requests)
+        assert result.returncode == 1, result
+        conflict = self.named_requests(requests, result.stdout)
         assert self.run(conflict).returncode == 1
         for at in range(len(conflict)):
             self.expect_chart(conflict[:at] + conflict[at + 1 :])
@@ -138,3 +141,15 @@ start = time.monotonic()
 result = wedding.run(wedding.requests, limit="1s")
 assert result.returncode == 3 and result.stdout.startswith("The search ran out of time"), result
 assert 1 <= time.monotonic() - start < 10
+
+# Counting shows at once that one guest too many needs the ramp. But every request plays a part,
+# and showing that takes a search for each.
+wedding = Wedding()
+wedding.tables = {"Ramp": (2999, ["ramp"]), "Stairs": (1, [])}
+wedding.households = [[f"G{at}"] for at in range(3000)]
+requests = [f"needs ramp: G{at}" for at in range(3000)]
+start = time.monotonic()
+result = wedding.run(requests, limit="2s")
+assert result.returncode == 4 and "before it had finished trimming" in result.stdout, result
+assert 2 <= time.monotonic() - start < 10
+assert wedding.named_requests(requests, result.stdout) == requests
