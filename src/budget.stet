@@ -5,6 +5,11 @@ pub data Budget { steps: Int, deadline: MonotonicTime }
 
 pub fn has_passed(deadline: MonotonicTime) -> Bool { Clock.monotonic() >= deadline }
 
+// The clock has been read at or after this time.
+pub spec fn has_seen(time: MonotonicTime) -> Bool {
+  any Clock.monotonic() returned now { now >= time }
+}
+
 // Returns false if there's no step or no time left.
 pub fn Budget.spend_step(edit self) -> Bool {
   if @steps <= 0 or has_passed(@deadline) { return false }

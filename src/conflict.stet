@@ -25,6 +25,7 @@ pub fn trim(
 ) -> Conflict {
   proved require not is_workable(wedding, requests)
   claim is_conflict(wedding, requests, result)
+  claim result.is_trimmed or budget.has_seen(deadline)
 
   var suspects = Suspects { requests, is_needed: List.filled(requests.size, false) }
   var round = first_round

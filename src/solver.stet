@@ -13,6 +13,14 @@ pub fn solve(wedding: Wedding, requests: [Request], time_limit: Duration) -> Ans
   // Nobody is told to give up a request when some seating would have honored them all.
   claim if is_workable(wedding, requests) { result is not :impossible(_) }
 
+  // It only settles for less than a final answer once the clock shows that the whole limit has gone
+  // by since it began.
+  claim if result is :out_of_time or (result is :impossible(conflict) and not conflict.is_trimmed) {
+    Clock.monotonic.calls.first() is some(first)
+      and first.result is some(start)
+      and budget.has_seen(start + time_limit)
+  }
+
   deadline = Clock.monotonic() + time_limit
   var round = 0
   while not budget.has_passed(deadline) {
