@@ -63,6 +63,43 @@ fn complain(exit: Exit, messages: [Text]) -> u8 {
 }
 
 fn main() -> u8 {
+  // What's solved is the wedding that was read, with all of its requests, in the time asked for.
+  claim before solve(wedding, requests, _) {
+    any wedding_file.parse(_) returned file {
+      wedding == file.wedding and requests == file.requests
+    }
+  }
+
+  claim before solve(_, _, time_limit) {
+    any cli.read<Options>(_, _, _, _, _) returned options { time_limit == options.time_limit }
+  }
+
+  // The report is of the solver's answer.
+  claim before report(wedding, answer, time_limit) {
+    any solve(solved, _, limit) returned found {
+      wedding == solved and answer == found and time_limit == limit
+    }
+  }
+
+  // A file that loads gets an answer, and the report is all that's printed.
+  claim after load(_) returned _ { solve returned _ and report returned _ }
+  claim if result != 5 {
+    every report(_, _, _) returned text { io.printed() == text.bytes }
+  }
+
+  // These are README.md's numbers, so that a slip in `Exit` can't change them too.
+  claim every solve(_, _, _) returned answer {
+    result == 5
+      or result == match answer {
+        :seated(_) => 0
+        :impossible(conflict) => if conflict.is_trimmed { 1 } else { 4 }
+        :out_of_time => 3
+      }
+  }
+
+  claim if load failed _ { result == 2 }
+  claim if cli.read<Options> never failed { (result == 5) == (io.with_stdout failed _) }
+
   options = cli.read<Options>("seater") catch e { return cli.report(e) }
   file = load(options.file) catch e { return complain(:bad_input, e.messages) }
   answer = solve(file.wedding, file.requests, options.time_limit)
