@@ -1,130 +1,32 @@
-// Reads a wedding file. Each line has the form `KEYWORD [LABEL]: ITEM, ITEM`, and the lines may
-// come in any order. README.md describes them.
-import unicode
+// Reads a wedding file, whose lines may come in any order. README.md describes them.
+import ./file_lines { Line, Mistake, name_key, starts_with_digit }
 import ./wedding { Household, Request, Table, Wedding, Wish }
 
 pub data WeddingFile { wedding: Wedding, requests: List<Request> }
-pub data Mistake { line: Int, message: Text }
 pub data Mistakes { all: List<Mistake> }
-
-// `example` shows a line's form in messages.
-table Keyword | has_label: Bool | example: Str {
-  table       | true            | "table Garden: 8, near exit"
-  household   | true            | "household Lee: Ann Lee, Bob Lee"
-  guests      | false           | "guests: Ann, Bob"
-  together    | false           | "together: Ann, Bob"
-  apart       | false           | "apart: Ann, Bob"
-  needs       | true            | "needs near exit: Ann"
-}
-
-type Line { number: Int, text: Text, keyword: Keyword, label: Text, items: List<Text> }
 
 // Reads the whole file, or fails with the first mistake on each line that has one.
 pub fn parse(text: Str) -> WeddingFile {
-  var reader = Reader {}, mistakes = List<Mistake>(), wishes = List<(Wish, Line)>()
-  for index, written in text.trim_prefix("\u{FEFF}").lines() {
-    {
-      refuse_inner_break(index + 1, written)
-      content = without_comment(index + 1, with_single_spaces(written))
-      if content.is_empty() { continue }
-      line = split_line(index + 1, content)
-      match line.keyword {
-        :table => reader.add_table(line)
-        :household => reader.add_household(line)
-        :guests => _ = reader.add_guests(line)
-        :together => wishes.push((:together, line))
-        :apart => wishes.push((:apart, line))
-        :needs => wishes.push((:needs(reader.feature(line.label)), line))
-      }
-    } catch mistake {
-      mistakes.push(mistake)
-    }
+  split = file_lines.split(text)
+  var reader = Reader {}, mistakes = copy split.mistakes
+  for line in split.lines {
+    reader.add(line) catch mistake { mistakes.push(mistake) }
   }
 
   // The guests on a line that has a mistake may be missing, so don't go on to call them unknown.
-  if not mistakes.is_empty() { fail Mistakes { all: mistakes } }
+  if not mistakes.is_empty() {
+    fail Mistakes { all: mistakes.sorted_by(mistake => mistake.line) }
+  }
 
   var requests = List<Request>()
-  for (wish, line) in wishes {
+  for line in split.lines {
+    wish = reader.wish(line) else continue
     requests.push(reader.request(wish, line)) catch mistake { mistakes.push(mistake) }
   }
 
   if not mistakes.is_empty() { fail Mistakes { all: mistakes } }
   WeddingFile { wedding: reader.wedding, requests }
 }
-
-// Some editors show these as the end of a line and others don't, so there's no telling where a
-// comment or a name was meant to stop.
-fn refuse_inner_break(number: Int, line: Str) {
-  for c in unicode.trim(line).chars {
-    if c is '\r' | '\u{B}' | '\u{C}' | '\u{85}' | '\u{2028}' | '\u{2029}' {
-      message = "there's an unusual line break here: save the file with LF or CR LF line endings"
-      fail Mistake { line: number, message }
-    }
-  }
-}
-
-// Text that's pasted from a document may have tabs or no-break spaces, which look like any other.
-fn with_single_spaces(line: Str) -> Text {
-  var spaced = ""
-  for c in line.chars {
-    spaced.push_char(if c.is_space() { ' ' } else { c })
-  }
-
-  spaced.words().list().join(" ")
-}
-
-// A # that's joined to a word, as in "table #1", only begins a comment at the start of a line.
-// What follows a # is refused if it could be the rest of a name or of a list, as in "Guest # 1".
-fn without_comment(number: Int, line: Str) -> Text {
-  if line.starts_with("#") { return "" }
-  (content, rest) = line.cut_text(" # ")
-  if rest is some(comment) and (comment.has(',') or starts_with_digit(comment)) {
-    fail Mistake { line: number, message: unclear_comment }
-  }
-
-  content.trim_suffix(" #")
-}
-
-const unclear_comment =
-  "this # may not be a comment: write a name as \"Guest #1\", or give the comment its own line"
-
-fn starts_with_digit(text: Str) -> Bool { text.get(0) is some(first) and first.is_digit() }
-
-fn split_line(number: Int, text: Str) -> Line {
-  (head, list) = text.cut(':')
-  (word, label) = head.trim().cut(' ')
-  keyword = Keyword.from_name(word.lower_ascii()) else {
-    keywords = Keyword.all.map(each => each.name).join(", ")
-    fail Mistake { line: number, message: "a line has to begin with one of: {keywords}" }
-  }
-
-  items = (list else "").split(',').map(item => Text(item.trim()))
-  if keyword.has_label != (label is not none)
-      or items.any(item => name_key(item).is_empty() or item.has(':')) {
-    fail Mistake { line: number, message: "expected a line like \"{keyword.example}\"" }
-  }
-
-  // "needs ramp, shade" would otherwise ask for one feature, which no table can have.
-  if keyword is :table | :needs and (label else "").has(',') {
-    fail Mistake { line: number, message: "name only one before the colon, with a line for each" }
-  }
-
-  Line { number, text, keyword, label: label else "", items }
-}
-
-// Two names are the same if they have the same key. Pasted text may have characters that don't
-// show, such as direction marks, and those mustn't make a second guest or a second feature.
-fn name_key(name: Str) -> Text {
-  var visible = ""
-  for c in name.chars {
-    if not unicode.is_default_ignorable(c) and not c.is_unsafe_to_print() { visible.push_char(c) }
-  }
-
-  unicode.name_key(with_single_spaces(visible))
-}
-
-fn Line.mistake(self, message: Str) -> Mistake { Mistake { line: @number, message } }
 
 // The wedding so far, and its names by `name_key`.
 type Reader {
@@ -136,6 +38,17 @@ type Reader {
 }
 
 type KnownGuest { position: Size, line: Int }
+
+// A request has to wait until all of the guests are known.
+fn Reader.add(edit self, line: Line) {
+  match line.keyword {
+    :table => @add_table(line)
+    :household => @add_household(line)
+    :guests => _ = @add_guests(line)
+    :needs => _ = @feature(line.label)
+    :together | :apart => {}
+  }
+}
 
 // Returns the spelling that the file first used for this feature.
 fn Reader.feature(edit self, name: Str) -> Text { @features.get_or_insert(name_key(name), name) }
@@ -197,6 +110,16 @@ fn Reader.add_guests(edit self, line: Line) -> List<Size> {
   }
 
   added
+}
+
+// Returns none if the line isn't a request.
+fn Reader.wish(self, line: Line) -> Wish? {
+  match line.keyword {
+    :together => :together
+    :apart => :apart
+    :needs => :needs(@features[name_key(line.label)])
+    :table | :household | :guests => none
+  }
 }
 
 fn Reader.request(self, wish: Wish, line: Line) -> Request {

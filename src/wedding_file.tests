@@ -81,7 +81,9 @@ test "a comment can't swallow part of a name or of a list" {
     "table 1: 8 # the big one, ramp",
     "apart: Ann, Bob # divorced, Cy",
   )
-  expect mistakes_in(line) == ["1: {unclear_comment}"]
+  expect mistakes_in(line) == [
+    "1: this # may not be a comment: write a name as \"Guest #1\", or give the comment its own line",
+  ]
 }
 
 test "a # that's plainly a comment, or plainly part of a name, is read that way" {
@@ -129,6 +131,11 @@ test "a name can't be given twice, and each line's mistake is reported" {
     "4: household \"L\" is already on line 3",
     "5: there's already a guest named \"ANN\", on line 3",
   ]
+}
+
+test "mistakes of different kinds are listed in the file's order" {
+  lines = mistakes_in("table A: many\nseat Ann\nguests: Ann, Ann\nguests").map(each => each[0])
+  expect lines == ['1', '2', '3', '4']
 }
 
 test "a request names enough known guests, each of them once" {

@@ -1,0 +1,107 @@
+// Splits a wedding file into lines of the form `KEYWORD [LABEL]: ITEM, ITEM`.
+import unicode
+
+pub data Mistake { line: Int, message: Text }
+
+// `example` shows a line's form in messages.
+pub table Keyword | has_label: Bool | example: Str {
+  table           | true            | "table Garden: 8, near exit"
+  household       | true            | "household Lee: Ann Lee, Bob Lee"
+  guests          | false           | "guests: Ann, Bob"
+  together        | false           | "together: Ann, Bob"
+  apart           | false           | "apart: Ann, Bob"
+  needs           | true            | "needs near exit: Ann"
+}
+
+pub data Line { number: Int, text: Text, keyword: Keyword, label: Text, items: List<Text> }
+
+pub data Split { lines: List<Line>, mistakes: List<Mistake> }
+
+// Leaves out blank lines and comments. Each other line gives a Line or a Mistake.
+pub fn split(text: Str) -> Split {
+  var lines = List<Line>(), mistakes = List<Mistake>()
+  for index, written in text.trim_prefix("\u{FEFF}").lines() {
+    {
+      refuse_inner_break(index + 1, written)
+      content = without_comment(index + 1, with_single_spaces(written))
+      if not content.is_empty() { lines.push(split_line(index + 1, content)) }
+    } catch mistake {
+      mistakes.push(mistake)
+    }
+  }
+
+  Split { lines, mistakes }
+}
+
+// Some editors show these as the end of a line and others don't, so there's no telling where a
+// comment or a name was meant to stop.
+fn refuse_inner_break(number: Int, line: Str) {
+  for c in unicode.trim(line).chars {
+    if c is '\r' | '\u{B}' | '\u{C}' | '\u{85}' | '\u{2028}' | '\u{2029}' {
+      message = "there's an unusual line break here: save the file with LF or CR LF line endings"
+      fail Mistake { line: number, message }
+    }
+  }
+}
+
+// Text that's pasted from a document may have tabs or no-break spaces, which look like any other.
+fn with_single_spaces(line: Str) -> Text {
+  var spaced = ""
+  for c in line.chars {
+    spaced.push_char(if c.is_space() { ' ' } else { c })
+  }
+
+  spaced.words().list().join(" ")
+}
+
+// A # that's joined to a word, as in "table #1", only begins a comment at the start of a line.
+// What follows a # is refused if it could be the rest of a name or of a list, as in "Guest # 1".
+fn without_comment(number: Int, line: Str) -> Text {
+  if line.starts_with("#") { return "" }
+  (content, rest) = line.cut_text(" # ")
+  if rest is some(comment) and (comment.has(',') or starts_with_digit(comment)) {
+    fail Mistake { line: number, message: unclear_comment }
+  }
+
+  content.trim_suffix(" #")
+}
+
+const unclear_comment =
+  "this # may not be a comment: write a name as \"Guest #1\", or give the comment its own line"
+
+pub fn starts_with_digit(text: Str) -> Bool { text.get(0) is some(first) and first.is_digit() }
+
+fn split_line(number: Int, text: Str) -> Line {
+  (head, list) = text.cut(':')
+  (word, label) = head.trim().cut(' ')
+  keyword = Keyword.from_name(word.lower_ascii()) else {
+    keywords = Keyword.all.map(each => each.name).join(", ")
+    fail Mistake { line: number, message: "a line has to begin with one of: {keywords}" }
+  }
+
+  items = (list else "").split(',').map(item => Text(item.trim()))
+  if keyword.has_label != (label is not none)
+      or items.any(item => name_key(item).is_empty() or item.has(':')) {
+    fail Mistake { line: number, message: "expected a line like \"{keyword.example}\"" }
+  }
+
+  // "needs ramp, shade" would otherwise ask for one feature, which no table can have.
+  if keyword is :table | :needs and (label else "").has(',') {
+    fail Mistake { line: number, message: "name only one before the colon, with a line for each" }
+  }
+
+  Line { number, text, keyword, label: label else "", items }
+}
+
+// Two names are the same if they have the same key. Pasted text may have characters that don't
+// show, such as direction marks, and those mustn't make a second guest or a second feature.
+pub fn name_key(name: Str) -> Text {
+  var visible = ""
+  for c in name.chars {
+    if not unicode.is_default_ignorable(c) and not c.is_unsafe_to_print() { visible.push_char(c) }
+  }
+
+  unicode.name_key(with_single_spaces(visible))
+}
+
+pub fn Line.mistake(self, message: Str) -> Mistake { Mistake { line: @number, message } }
