@@ -12,6 +12,18 @@ pub type Wish = together | apart | needs(feature: Text)
 // `line` and `text` say where and how the request was written, so that a conflict can name it.
 pub data Request { wish: Wish, guests: List<Size>, line: Int = 0, text: Text = "" }
 
+// How many times the households list this guest.
+pub spec fn memberships(households: [Household], guest: Size) -> Int {
+  households.sum(household => household.members.count_of(guest))
+}
+
+// Households only list the wedding's guests, and none of them twice.
+pub spec fn has_separate_households(wedding: Wedding) -> Bool {
+  every guest: Size {
+    memberships(wedding.households, guest) <= Int(guest < wedding.guests.size)
+  }
+}
+
 pub spec fn share_a_table(guests: [Size], seating: [Size]) -> Bool {
   every guest in guests {
     guest < seating.size and seating.get(guest) == seating.get(guests[0])

@@ -1,15 +1,23 @@
 // Reads a wedding file, whose lines may come in any order. README.md describes them.
 import ./file_lines { Line, Mistake, name_key, starts_with_digit }
-import ./wedding { Household, Request, Table, Wedding, Wish }
+import ./file_meaning { has_the_guests, has_the_households, is_faithful }
+import ./wedding { Household, Request, Table, Wedding, Wish, has_separate_households }
 
 pub data WeddingFile { wedding: Wedding, requests: List<Request> }
 pub data Mistakes { all: List<Mistake> }
 
 // Reads the whole file, or fails with the first mistake on each line that has one.
 pub fn parse(text: Str) -> WeddingFile {
+  claim if succeeds { is_faithful(file_lines.split(text), result.wedding) }
+  claim if succeeds { has_separate_households(result.wedding) }
+
   split = file_lines.split(text)
   var reader = Reader {}, mistakes = copy split.mistakes
-  for line in split.lines {
+  for at, line in split.lines {
+    invariant if mistakes.is_empty() {
+      split.mistakes.is_empty() and has_read(reader, split.lines[..at])
+    }
+
     reader.add(line) catch mistake { mistakes.push(mistake) }
   }
 
@@ -39,8 +47,18 @@ type Reader {
 
 type KnownGuest { position: Size, line: Int }
 
+spec fn has_read(reader: Reader, lines: [Line]) -> Bool {
+  has_the_guests(lines, reader.wedding.guests)
+    and has_the_households(lines, reader.wedding.households, reader.wedding.guests)
+    and has_separate_households(reader.wedding)
+}
+
 // A request has to wait until all of the guests are known.
 fn Reader.add(edit self, line: Line) {
+  claim every lines: List<Line> {
+    if succeeds and has_read(old self, lines) { has_read(self, lines + [line]) }
+  }
+
   match line.keyword {
     :table => @add_table(line)
     :household => @add_household(line)
@@ -96,6 +114,12 @@ fn reserve_label(edit lines: Map<Text, Int>, line: Line) {
 
 // Returns the new guests' positions.
 fn Reader.add_guests(edit self, line: Line) -> List<Size> {
+  claim if succeeds {
+    @wedding.guests == old @wedding.guests + line.items
+      and result.size == line.items.size
+      and every at, position in result { position == old @wedding.guests.size + at }
+  }
+
   var added = List<Size>()
   for name in line.items {
     key = name_key(name)
