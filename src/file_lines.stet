@@ -93,6 +93,11 @@ fn split_line(number: Int, text: Str) -> Line {
   Line { number, text, keyword, label: label else "", items }
 }
 
+// Reads "8" or "8 seats".
+pub fn parse_seats(text: Str) -> Size? {
+  Size.of(try text.lower_ascii().trim_suffix(" seats").trim_suffix(" seat").parse_digits(10))
+}
+
 // Two names are the same if they have the same key. Pasted text may have characters that don't
 // show, such as direction marks, and those mustn't make a second guest or a second feature.
 pub fn name_key(name: Str) -> Text {

@@ -1,6 +1,9 @@
 // Reads a wedding file, whose lines may come in any order. README.md describes them.
-import ./file_lines { Line, Mistake, name_key, starts_with_digit }
-import ./file_meaning { has_the_guests, has_the_households, is_faithful }
+import ./file_lines { Line, Mistake, name_key, parse_seats, starts_with_digit }
+import ./file_meaning {
+  has_the_guests, has_the_households, has_the_requests, has_the_tables, is_faithful, is_request,
+  is_table, says_wish,
+}
 import ./wedding { Household, Request, Table, Wedding, Wish, has_separate_households }
 
 pub data WeddingFile { wedding: Wedding, requests: List<Request> }
@@ -8,7 +11,10 @@ pub data Mistakes { all: List<Mistake> }
 
 // Reads the whole file, or fails with the first mistake on each line that has one.
 pub fn parse(text: Str) -> WeddingFile {
-  claim if succeeds { is_faithful(file_lines.split(text), result.wedding) }
+  claim if succeeds {
+    is_faithful(file_lines.split(text), result.wedding, result.requests)
+  }
+
   claim if succeeds { has_separate_households(result.wedding) }
 
   split = file_lines.split(text)
@@ -27,7 +33,11 @@ pub fn parse(text: Str) -> WeddingFile {
   }
 
   var requests = List<Request>()
-  for line in split.lines {
+  for at, line in split.lines {
+    invariant if mistakes.is_empty() {
+      has_the_requests(split.lines[..at], requests, reader.wedding)
+    }
+
     wish = reader.wish(line) else continue
     requests.push(reader.request(wish, line)) catch mistake { mistakes.push(mistake) }
   }
@@ -51,6 +61,26 @@ spec fn has_read(reader: Reader, lines: [Line]) -> Bool {
   has_the_guests(lines, reader.wedding.guests)
     and has_the_households(lines, reader.wedding.households, reader.wedding.guests)
     and has_separate_households(reader.wedding)
+    and has_the_tables(lines, reader.wedding.tables)
+    and knows_its_guests(reader)
+    and knows_its_features(reader)
+}
+
+spec fn knows_its_guests(reader: Reader) -> Bool {
+  (every key, known in reader.guests {
+    known.position < reader.wedding.guests.size
+      and name_key(reader.wedding.guests[known.position]) == key
+  })
+    and every at, name in reader.wedding.guests {
+      reader.guests.get(name_key(name)) is some(known) and known.position == at
+    }
+}
+
+spec fn knows_its_features(reader: Reader) -> Bool {
+  (every key, spelling in reader.features { name_key(spelling) == key })
+    and every table in reader.wedding.tables {
+      every feature in table.features { reader.features.get(name_key(feature)) == feature }
+    }
 }
 
 // A request has to wait until all of the guests are known.
@@ -72,6 +102,13 @@ fn Reader.add(edit self, line: Line) {
 fn Reader.feature(edit self, name: Str) -> Text { @features.get_or_insert(name_key(name), name) }
 
 fn Reader.add_table(edit self, line: Line) {
+  claim if succeeds and knows_its_features(old self) {
+    knows_its_features(self)
+      and @wedding.tables.last() is some(table)
+      and @wedding.tables == old @wedding.tables + [table]
+      and is_table(line, table)
+  }
+
   reserve_label(edit @table_lines, line)
   seats = parse_seats(line.items[0])
     else fail line.mistake("expected a number of seats, but found \"{line.items[0]}\"")
@@ -83,11 +120,6 @@ fn Reader.add_table(edit self, line: Line) {
   var features = List<Text>()
   for name in line.items[1..] { features.push_unique(@feature(name)) }
   @wedding.tables.push(Table { name: line.label, seats, features })
-}
-
-// Reads "8" or "8 seats".
-fn parse_seats(text: Str) -> Size? {
-  Size.of(try text.lower_ascii().trim_suffix(" seats").trim_suffix(" seat").parse_digits(10))
 }
 
 // "1,200 seats" would otherwise be one seat, and a feature called "200 seats".
@@ -114,6 +146,7 @@ fn reserve_label(edit lines: Map<Text, Int>, line: Line) {
 
 // Returns the new guests' positions.
 fn Reader.add_guests(edit self, line: Line) -> List<Size> {
+  claim if succeeds and knows_its_guests(old self) { knows_its_guests(self) }
   claim if succeeds {
     @wedding.guests == old @wedding.guests + line.items
       and result.size == line.items.size
@@ -138,6 +171,11 @@ fn Reader.add_guests(edit self, line: Line) -> List<Size> {
 
 // Returns none if the line isn't a request.
 fn Reader.wish(self, line: Line) -> Wish? {
+  claim (result is not none) == (line.keyword is :together | :apart | :needs)
+  claim if result is some(wish) and knows_its_features(self) {
+    says_wish(line, wish, @wedding.tables)
+  }
+
   match line.keyword {
     :together => :together
     :apart => :apart
@@ -147,6 +185,10 @@ fn Reader.wish(self, line: Line) -> Wish? {
 }
 
 fn Reader.request(self, wish: Wish, line: Line) -> Request {
+  claim if succeeds and knows_its_guests(self) and says_wish(line, wish, @wedding.tables) {
+    is_request(line, result, @wedding)
+  }
+
   var guests = Set<Size>()
   for name in line.items {
     known = @guests.get(name_key(name)) else fail line.mistake("there's no guest named \"{name}\"")
