@@ -103,7 +103,8 @@ fn main() -> u8 {
   options = cli.read<Options>("seater") catch e { return cli.report(e) }
   file = load(options.file) catch e { return complain(:bad_input, e.messages) }
   answer = solve(file.wedding, file.requests, options.time_limit)
-  io.with_stdout(add => add(report(file.wedding, answer, options.time_limit))) catch e {
+  text = report(file.wedding, answer, options.time_limit)
+  io.with_stdout(add => add(text)) catch e {
     return complain(:output_lost, ["the output is incomplete: {e}"])
   }
 

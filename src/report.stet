@@ -2,9 +2,12 @@
 import printf
 import ./conflict { Conflict }
 import ./solver { Answer }
-import ./wedding { Household, Table, Wedding }
+import ./wedding { Household, Table, Wedding, has_separate_households, memberships, works }
 
 pub fn report(wedding: Wedding, answer: Answer, time_limit: Duration) -> Text {
+  proved require has_separate_households(wedding)
+  proved require if answer is :seated(seating) { works(wedding, [], seating) }
+
   lines: List<Text> = match answer {
     :seated(seating) => chart(wedding, seating)
     :impossible(conflict) if conflict.requests.is_empty() => lack_of_room(wedding)
@@ -19,25 +22,81 @@ pub fn report(wedding: Wedding, answer: Answer, time_limit: Duration) -> Text {
   lines.map(line => "{printf.replace_control_chars(line)}\n").join("")
 }
 
-// Each table has a line for each of its households, and then for each guest who has none.
-fn chart(wedding: Wedding, seating: [Size]) -> List<Text> {
-  var entries = List.filled(wedding.tables.size, List<Text>()), listed = Set<Size>()
-  for household in wedding.households {
-    entries[seating[household.members[0]]].push("  {household_line(wedding, household)}")
+// One line under a table's heading: a household, or a guest who has none.
+type Row = household(Household) | guest(Size)
+
+spec fn times_shown(rows: [Row], guest: Size) -> Int {
+  rows.sum(row => match row {
+    :household(household) => household.members.count_of(guest)
+    :guest(shown) => Int(shown == guest)
+  })
+}
+
+// Returns each table's rows, with its households first.
+fn rows_by_table(wedding: Wedding, seating: [Size]) -> List<List<Row>> {
+  proved require has_separate_households(wedding) and works(wedding, [], seating)
+
+  // Each guest is shown once at their own table, and nowhere else.
+  claim result.size == wedding.tables.size
+  claim every at, rows in result {
+    every guest: Size { times_shown(rows, guest) == Int(seating.get(guest) == at) }
+  }
+
+  var rows = List.filled(wedding.tables.size, List<Row>()), listed = Set<Size>()
+  for done, household in wedding.households {
+    invariant rows.size == wedding.tables.size
+    invariant every guest: Size {
+      listed.has(guest) == (memberships(wedding.households[..done], guest) > 0)
+    }
+
+    invariant every at in 0..rows.size {
+      every guest: Size {
+        times_shown(rows[at], guest)
+          == if seating.get(guest) == at {
+            memberships(wedding.households[..done], guest)
+          } else {
+            0
+          }
+      }
+    }
+
+    rows[seating[household.members[0]]].push(:household(household))
     listed.extend(household.members)
   }
 
-  for guest, name in wedding.guests {
-    if not listed.has(guest) { entries[seating[guest]].push("  {name}") }
+  for next in 0..wedding.guests.size {
+    invariant rows.size == wedding.tables.size
+    invariant every at in 0..rows.size {
+      every guest: Size {
+        times_shown(rows[at], guest)
+          == Int(seating.get(guest) == at and (listed.has(guest) or guest < next))
+      }
+    }
+
+    if not listed.has(next) { rows[seating[next]].push(:guest(next)) }
   }
 
+  rows
+}
+
+fn row_line(wedding: Wedding, row: Row) -> Text {
+  match row {
+    :household(household) => "  {household_line(wedding, household)}"
+    :guest(guest) => "  {wedding.guests[guest]}"
+  }
+}
+
+fn chart(wedding: Wedding, seating: [Size]) -> List<Text> {
+  proved require has_separate_households(wedding) and works(wedding, [], seating)
+
+  rows = rows_by_table(wedding, seating)
   var lines = List<Text>()
   for at, table in wedding.tables {
     if at > 0 { lines.push("") }
     features = if table.features.is_empty() { "" } else { " ({table.features.join(", ")})" }
     taken = seating.count(each => each == at)
     lines.push("Table {table.name}: {taken.with_commas()} of {seats(table.seats)}{features}")
-    lines.append(entries[at])
+    lines.append(rows[at].map(row => row_line(wedding, row)))
   }
 
   lines
