@@ -45,7 +45,7 @@ fn search_wedding(
   parties = Parties(wedding, requests)
   puzzle = to_puzzle(wedding, requests, parties)
   steps = (steps_per_party * puzzle.sizes.size + 1) << round
-  var guide = Guide(puzzle, round), budget = Budget { steps, deadline }
+  var guide = Guide(puzzle, round, deadline), budget = Budget { steps, deadline }
   match search(puzzle, edit guide, edit budget) {
     :found(plan) => {
       seating = parties.seating(plan)

@@ -7,6 +7,7 @@ test "a clique is found once, without the rivals of only some of its members" {
     [1, 2, 3, 5],
     [1, 2, 3, 4],
   ]
-  expect find(Puzzle(List.filled(6, 1), [6], rivals)).map(each => each.sorted())
-    == [[1, 2, 3, 4, 5]]
+  puzzle = Puzzle(List.filled(6, 1), [6], rivals)
+  expect find(puzzle, Clock.monotonic() + 1m).map(each => each.sorted()) == [[1, 2, 3, 4, 5]]
+  expect find(puzzle, Clock.monotonic()) == []
 }

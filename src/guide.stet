@@ -7,14 +7,14 @@ import ./puzzle { Puzzle }
 // parties that make a wedding hard, and doesn't try every arrangement of the easy ones around them.
 pub type Guide { weights: List<F64>, rng: random.Rng, pub readonly cliques: List<List<Size>> }
 
-pub fn Guide.new(puzzle: Puzzle, seed: Int) -> Guide {
+pub fn Guide.new(puzzle: Puzzle, seed: Int, deadline: MonotonicTime) -> Guide {
   Guide {
     weights: List.filled_by(
       puzzle.sizes.size,
       at => F64(puzzle.sizes[at] + puzzle.rivals[at].size),
     ),
     rng: random.new(seed),
-    cliques: cliques.find(puzzle),
+    cliques: cliques.find(puzzle, deadline),
   }
 }
 

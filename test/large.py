@@ -153,3 +153,13 @@ result = wedding.run(requests, limit="2s")
 assert result.returncode == 4 and "before it had finished trimming" in result.stdout, result
 assert 2 <= time.monotonic() - start < 10
 assert wedding.named_requests(requests, result.stdout) == requests
+
+# Long `apart` lines that overlap make for slow work before the search takes its first step.
+rng, wedding = random.Random(1), Wedding()
+wedding.tables = {f"T{at}": (10, []) for at in range(400)}
+guests = [f"G{at}" for at in range(4000)]
+wedding.households = [[guest] for guest in guests]
+requests = ["apart: " + ", ".join(rng.sample(guests, 250)) for _ in range(120)]
+start = time.monotonic()
+assert wedding.run(requests, limit="1s").returncode == 3
+assert 1 <= time.monotonic() - start < 10
