@@ -3,7 +3,7 @@ import random
 import system { FakeEnv, FakeStdin, FakeStdout }
 import server/scenarios { CommandResult, run_command, write_file }
 import ./conflict { Conflict }
-import ./model { has_seating, random_requests, random_wedding }
+import ./model { has_seating, random_requests, random_wedding, with_odd_tables }
 import ./printout { expect_good_chart, expect_true_conflict }
 import ./ticking { TickingClock }
 import ./typist { type_out, with_awkward_names }
@@ -51,8 +51,9 @@ test "a conflict is named, and exits with 1" with scenarios {
 test "what's printed is true of the wedding that was typed" (seed: u32) with scenarios {
   with_tool(() => {
     var rng = random.new(seed)
-    for _ in 0..5 {
-      wedding = with_awkward_names(edit rng, random_wedding(edit rng))
+    for round in 0..8 {
+      var wedding = with_awkward_names(edit rng, random_wedding(edit rng))
+      if round >= 5 { wedding = with_odd_tables(edit rng, wedding) }
       typed = type_out(edit rng, wedding, random_requests(edit rng, wedding))
       result = run_command("-", input: typed.text)
       expect result.stderr == ""

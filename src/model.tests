@@ -33,6 +33,18 @@ pub fn random_wedding(edit rng: random.Rng) -> Wedding {
   wedding
 }
 
+// Gives some tables no seats or room for everyone, and may take some or all of them away.
+pub fn with_odd_tables(edit rng: random.Rng, take wedding: Wedding) -> Wedding {
+  for edit table in wedding.tables {
+    if rng.chance(0.4) {
+      table.seats = if rng.chance(0.5) { 0 } else { 999 }
+    }
+  }
+
+  if rng.chance(0.3) { wedding.tables.truncate(rng.below(wedding.tables.size)) }
+  wedding
+}
+
 pub fn random_requests(edit rng: random.Rng, wedding: Wedding) -> List<Request> {
   everyone = List.filled_by(wedding.guests.size, guest => Size(guest))
   var requests = List<Request>()

@@ -20,9 +20,12 @@ pub fn expect_good_chart(wedding: Wedding, requests: [Request], printed: Str) {
 }
 
 fn heading(table: Table, taken: Int) -> Text {
-  seats = if table.seats == 1 { "1 seat" } else { "{table.seats} seats" }
   features = if table.features.is_empty() { "" } else { " ({table.features.join(", ")})" }
-  "Table {table.name}: {taken} of {seats}{features}"
+  "Table {table.name}: {taken} of {seats(table.seats)}{features}"
+}
+
+fn seats(count: Int) -> Text {
+  if count == 1 { "1 seat" } else { "{count} seats" }
 }
 
 // A row is a whole household under its own name, or else a guest who has none.
@@ -51,8 +54,9 @@ pub fn expect_true_conflict(wedding: Wedding, requests: [Request], printed: Str,
 
   expect printed.contains("even with no requests") == named.is_empty()
   if named.is_empty() {
-    has_enough_seats = wedding.tables.sum(table => table.seats) >= wedding.guests.size
-    expect printed.contains("There are enough seats") == has_enough_seats
+    expect_true_lack_of_room(wedding, printed)
+  } else {
+    expect_true_background(wedding, named, printed.cut_text("Bear in mind:\n").1 else "")
   }
 
   expect printed.contains("ran out of time") == not is_trimmed
@@ -63,3 +67,37 @@ pub fn expect_true_conflict(wedding: Wedding, requests: [Request], printed: Str,
 }
 
 fn row_for(request: Request) -> Text { "  line {request.line}: {request.text}" }
+
+fn expect_true_lack_of_room(wedding: Wedding, printed: Str) {
+  total = wedding.tables.sum(table => table.seats)
+  expect printed.contains("There are enough seats") == (total >= wedding.guests.size)
+  if total < wedding.guests.size {
+    expect printed.contains("The tables have {seats(total)} for {wedding.guests.size} guests.")
+    return
+  }
+
+  largest = wedding.tables.map(table => table.seats).max() else 0
+  for household in wedding.households {
+    size = household.members.size
+    expect printed.contains("Household {household.name} has {size} guests") == (size > largest)
+  }
+}
+
+// It has the households and the features that the requests touch on, and nothing else.
+fn expect_true_background(wedding: Wedding, named: [Request], background: Str) {
+  var expected = Set<Text>()
+  for request in named {
+    for household in wedding.households {
+      if not household.members.any(guest => request.guests.has(guest)) { continue }
+      names = household.members.map(guest => wedding.guests[guest]).join(", ")
+      _ = expected.add("  household {household.name}: {names}")
+    }
+
+    :needs(feature) = request.wish else continue
+    offers = wedding.tables.filter(table => table.features.has(feature))
+    places = offers.map(table => "table {table.name} ({seats(table.seats)})").join(", ")
+    _ = expected.add("  \"{feature}\" is at {if offers.is_empty() { "no table" } else { places }}")
+  }
+
+  expect background.lines().map(line => Text(line)).sorted() == expected.keys().sorted()
+}

@@ -90,6 +90,11 @@ test "when no request is to blame, the seats or the households are" {
     """
 }
 
+test "a household that just fills a table isn't called too large" {
+  text = "table 1: 2\ntable 2: 1\ntable 3: 1\nhousehold A: Al, Ann\nhousehold B: Bo, Bob"
+  expect shown_without_requests(text).ends_with("but not without splitting a household.\n")
+}
+
 test "a name can't send controls to the terminal" {
   file = wedding_file.parse("table 1: 1\nguests: A\u{1B}[2Jnn")
   expect report(file.wedding, :seated([0]), 5s) == "Table 1: 1 of 1 seat\n  A\u{FFFD}[2Jnn\n"
