@@ -8,6 +8,9 @@
   fully trimmed. That has an exit code of its own.
 - **What if the households don't fit the tables even with no requests?** The trimmed conflict is then
   empty, so the command says that no request is to blame.
+- **Is the `#` in `guests: Guest # 1, Cy` a comment?** The spec leaves the layout open, and either
+  guess could give a wrong chart. So a comment after other text is a mistake if it has a comma or
+  begins with a digit, even when it was meant as a comment.
 
 ## Rules that must always hold
 1. A chart seats every guest once, and never splits a household.
@@ -16,7 +19,10 @@
 4. We're only told that a seating is impossible if it really is.
 5. The requests that are named as a conflict are ours, and really can't all be met.
 6. Dropping any one request of a trimmed conflict makes the rest of it workable.
-7. A search that runs out of time says so, and claims nothing that it hasn't established.
+7. A search that runs out of time says so, and claims nothing that it hasn't established. It
+   doesn't give up, on a seating or on trimming, while there's time left.
+8. Every table, seat, guest and request in the file reaches the search as written, or else the file
+   is refused.
 
 ## Other rules
 - One line is one request, however many guests it names, so a conflict keeps or drops it whole.
