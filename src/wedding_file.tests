@@ -125,6 +125,26 @@ test "a list of tables or of features isn't taken for one name" {
   expect parse("household Lee, Sr.: Ann").wedding.households[0].name == "Lee, Sr."
 }
 
+test "several guests aren't taken for one" {
+  name = each("Ann & Bob Lee", "Bob AND Cy", "Gus +1")
+  expect mistakes_in("{each("guests", "household Lee")}: Di, {name}")
+    == ["1: \"{name}\" may be more than one guest: name each, with commas between them"]
+}
+
+test "a list has to have plain commas" {
+  mark = each(";", "，", "、", "،")
+  expect mistakes_in(each("guests: Ann{mark} Bob", "table 1: 8, ramp{mark}shade"))
+    == ["1: separate these with plain commas, and not with \"{mark}\""]
+  expect mistakes_in("needs ramp{mark} shade: Ann")
+    == ["1: name only one before the colon, with a line for each"]
+}
+
+test "only a guest's name can't have the word \"and\"" {
+  file = parse("table Ann & Bob: 2, bride and groom\nhousehold Andy and Sandy: Andy, Sandy Rand")
+  expect file.wedding.guests == ["Andy", "Sandy Rand"]
+  expect file.wedding.tables[0].features == ["bride and groom"]
+}
+
 test "a name can't be given twice, and each line's mistake is reported" {
   expect mistakes_in("table A: 1\ntable a: 2\nhousehold L: Ann\nhousehold L: Bob\nguests: ANN") == [
     "2: table \"a\" is already on line 1",
