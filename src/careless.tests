@@ -1,0 +1,43 @@
+// People don't always type as README.md says. Such a file may be refused, but it mustn't be read as
+// some other wedding than the one that they meant.
+import random
+import unicode
+import ./model { random_wedding }
+import ./typist { type_out, with_awkward_names }
+import ./wedding { Wedding }
+import ./wedding_file
+
+fn expect_meant_or_refused(text: Str, meant: Wedding) {
+  file = wedding_file.parse(text) catch _ { return }
+  expect file.wedding == meant
+}
+
+// It gets no requests, since one that names a misread guest would give the slip away.
+fn any_wedding(edit rng: random.Rng) -> Wedding {
+  with_awkward_names(edit rng, random_wedding(edit rng))
+}
+
+// Every form of the comma and the semicolon, and their counterparts in other scripts.
+const list_marks: List<Text> = List
+  .filled_by(0x10000, code => code)
+  .filter_map(code => Char.of(u32(code)))
+  .map(c => "{c}")
+  .filter(mark => unicode.nfkc(mark) is "," | ";" | "、" | "،" | "؛" | "፣" | "፤")
+
+test "whatever is typed for a comma, nothing in the list is lost" (seed: u32) {
+  var rng = random.new(seed)
+  wedding = any_wedding(edit rng)
+  lines = type_out(edit rng, wedding, []).text.lines().map(line => Text(line))
+  for at, line in lines {
+    (before, some(after)) = line.cut_last(',') else continue
+
+    // A feature may be called "bride and groom", so those words only separate guests.
+    is_table = unicode.trim(line.trim_prefix("\u{FEFF}")).lower_ascii().starts_with("table")
+    words: List<Text> = if is_table { [] } else { [" and ", " And ", " & ", "&", " + "] }
+    for mark in list_marks + words {
+      var typed = copy lines
+      typed[at] = "{before}{mark}{after}"
+      expect_meant_or_refused(typed.join("\n"), wedding)
+    }
+  }
+}
