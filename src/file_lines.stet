@@ -1,5 +1,6 @@
 // Splits a wedding file into lines of the form `KEYWORD [LABEL]: ITEM, ITEM`.
 import unicode
+import ./doubts { has_comma, has_separator }
 
 pub data Mistake { line: Int, message: Text }
 
@@ -59,7 +60,7 @@ fn with_single_spaces(line: Str) -> Text {
 fn without_comment(number: Int, line: Str) -> Text {
   if line.starts_with("#") { return "" }
   (content, rest) = line.cut_text(" # ")
-  if rest is some(comment) and (comment.has(',') or starts_with_digit(comment)) {
+  if rest is some(comment) and (has_comma(comment) or starts_with_digit(comment)) {
     fail Mistake { line: number, message: unclear_comment }
   }
 
@@ -86,11 +87,21 @@ fn split_line(number: Int, text: Str) -> Line {
   }
 
   // "needs ramp, shade" would otherwise ask for one feature, which no table can have.
-  if keyword is :table | :needs and (label else "").has(',') {
+  if keyword is :table | :needs and has_separator(label else "") {
     fail Mistake { line: number, message: "name only one before the colon, with a line for each" }
   }
 
+  if first_doubt(keyword, items) is some(message) { fail Mistake { line: number, message } }
   Line { number, text, keyword, label: label else "", items }
+}
+
+fn first_doubt(keyword: Keyword, items: [Text]) -> Text? {
+  for item in items {
+    if doubts.about_item(item) is some(doubt) { return doubt }
+    if keyword is :guests | :household and doubts.about_guest(item) is some(doubt) { return doubt }
+  }
+
+  none
 }
 
 // Reads "8" or "8 seats".

@@ -80,6 +80,7 @@ test "a comment can't swallow part of a name or of a list" {
     "guests: Ann # a friend, Bob # a cousin",
     "table 1: 8 # the big one, ramp",
     "apart: Ann, Bob # divorced, Cy",
+    "guests: Ann # a friend，Bob",
   )
   expect mistakes_in(line) == [
     "1: this # may not be a comment: write a name as \"Guest #1\", or give the comment its own line",
