@@ -146,6 +146,25 @@ test "only a guest's name can't have the word \"and\"" {
   expect file.wedding.tables[0].features == ["bride and groom"]
 }
 
+test "a suffix isn't taken for a guest" {
+  suffix = each("Jr.", "sr", "III", "M.D.")
+  expect mistakes_in("{each("guests", "household Smith")}: Al Smith, {suffix}, Bea Smith")
+    == ["1: \"{suffix}\" would be a separate guest: leave out the comma before it"]
+  expect parse("guests: JR, Al Smith Jr., J.R.").wedding.guests == ["JR", "Al Smith Jr.", "J.R."]
+}
+
+test "a comma in brackets or quotes doesn't make a second guest or feature" {
+  (first, rest) = each(("Ann (vegan", "no nuts)"), ("\"Lee", "Ann\""), ("“Lee", "Ann”"))
+  expect mistakes_in("{each("guests: Cy", "table 1: 8")}, {first}, {rest}")
+    == ["1: \"{first}\" isn't closed: a name can't have a comma, even in brackets or quotes"]
+}
+
+test "a name may have brackets, quotes or inches" {
+  file = parse("table 1: 8, 60\" round\nguests: Bo (a child), \"Al\" Lee, „Di“, 't Hart")
+  expect file.wedding.guests == ["Bo (a child)", "\"Al\" Lee", "„Di“", "'t Hart"]
+  expect file.wedding.tables[0].features == ["60\" round"]
+}
+
 test "a name can't be given twice, and each line's mistake is reported" {
   expect mistakes_in("table A: 1\ntable a: 2\nhousehold L: Ann\nhousehold L: Bob\nguests: ANN") == [
     "2: table \"a\" is already on line 1",
