@@ -41,3 +41,18 @@ test "whatever is typed for a comma, nothing in the list is lost" (seed: u32) {
     }
   }
 }
+
+test "a name that's marked as going on past a comma isn't cut in two" (seed: u32) {
+  var rng = random.new(seed)
+  (open, close) = each(("(", ")"), ("[", "]"), ("（", "）"), ("\"", "\""), ("“", "”"))
+  suffixes: List<Text> = ["Jr.", "Jr", "JR.", "Sr.", "II", "III", "IV", "Esq.", "MD", "Ph.D."]
+  var wedding = any_wedding(edit rng)
+  guest = rng.below(wedding.guests.size)
+  name = copy wedding.guests[guest]
+  var forms: List<Text> = ["{open}Roy, {name}{close}", "{name} {open}vegan, no nuts{close}"]
+  for suffix in suffixes { forms.push("{name}, {suffix}") }
+  for form in forms {
+    wedding.guests[guest] = form
+    expect_meant_or_refused(type_out(edit rng, wedding, []).text, wedding)
+  }
+}
