@@ -7,8 +7,13 @@ import ./typist { type_out, with_awkward_names }
 import ./wedding { Wedding }
 import ./wedding_file
 
+// The text has one slip, so a refusal has to blame just one line.
 fn expect_meant_or_refused(text: Str, meant: Wedding) {
-  file = wedding_file.parse(text) catch _ { return }
+  file = wedding_file.parse(text) catch mistakes {
+    expect mistakes.all.size == 1
+    return
+  }
+
   expect file.wedding == meant
 }
 

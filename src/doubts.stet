@@ -1,9 +1,11 @@
 // Spots an item of a list that may not be one whole name. Any guess at what was meant could give a
-// wrong answer, so each function returns what to tell the user, or none if there's no doubt.
+// wrong answer, so each `about_` function returns what to tell the user, if there's a doubt.
 
 // The comma as it's typed in Arabic, Chinese, Japanese and Ethiopic, and likewise the semicolon.
 const other_commas = "،፣、，､﹐﹑︐︑"
 const semicolons = ";\u{37E}؛፤；﹔︔"
+
+const suffixes: List<Text> = ["jr", "sr", "ii", "iii", "iv", "esq", "md", "m.d", "phd", "ph.d"]
 
 pub fn has_comma(text: Str) -> Bool { text.has(',') or first_of(text, other_commas) is not none }
 
@@ -13,16 +15,41 @@ pub fn has_separator(text: Str) -> Bool {
 
 fn first_of(text: Str, marks: Str) -> Char? { text.chars.first_where(c => marks.chars.has(c)) }
 
+fn count_of(text: Str, marks: Str) -> Int { text.char_list().count(c => marks.chars.has(c)) }
+
 // An item is a guest, a feature or a number of seats.
-pub fn about_item(item: Str) -> Text? {
-  mark = try first_of(item, other_commas + semicolons)
-  "separate these with plain commas, and not with \"{mark}\""
+pub fn about_list(items: [Text]) -> Text? {
+  for at, item in items {
+    if first_of(item, other_commas + semicolons) is some(mark) {
+      return "separate these with plain commas, and not with \"{mark}\""
+    }
+
+    if at + 1 < items.size and (has_open_bracket(item) or has_open_quote(item)) {
+      return "\"{item}\" isn't closed: a name can't have a comma, even in brackets or quotes"
+    }
+  }
+
+  none
 }
 
-// This is only for where a guest is listed, since a request's names have to match those.
-pub fn about_guest(name: Str) -> Text? {
-  if name.has('&') or name.has('+') or name.lower_ascii().words().has("and") {
-    return "\"{name}\" may be more than one guest: name each, with commas between them"
+fn has_open_bracket(item: Str) -> Bool { count_of(item, "([（") > count_of(item, ")]）") }
+
+// Only a quote that begins a word opens anything, so `60" round` is whole.
+fn has_open_quote(item: Str) -> Bool {
+  opened = item.words().list().count(word => word.starts_with("\"") or word.starts_with("“"))
+  2 * opened > count_of(item, "\"“”")
+}
+
+// This is only for where guests are listed, since a request's names have to match those.
+pub fn about_guests(names: [Text]) -> Text? {
+  for at, name in names {
+    if name.has('&') or name.has('+') or name.lower_ascii().words().has("and") {
+      return "\"{name}\" may be more than one guest: name each, with commas between them"
+    }
+
+    if at > 0 and suffixes.has(name.lower_ascii().trim_suffix(".")) {
+      return "\"{name}\" would be a separate guest: leave out the comma before it"
+    }
   }
 
   none

@@ -91,17 +91,11 @@ fn split_line(number: Int, text: Str) -> Line {
     fail Mistake { line: number, message: "name only one before the colon, with a line for each" }
   }
 
-  if first_doubt(keyword, items) is some(message) { fail Mistake { line: number, message } }
+  doubt = doubts.about_list(items)
+    else if keyword is :guests | :household { doubts.about_guests(items) } else { none }
+  if doubt is some(message) { fail Mistake { line: number, message } }
+
   Line { number, text, keyword, label: label else "", items }
-}
-
-fn first_doubt(keyword: Keyword, items: [Text]) -> Text? {
-  for item in items {
-    if doubts.about_item(item) is some(doubt) { return doubt }
-    if keyword is :guests | :household and doubts.about_guest(item) is some(doubt) { return doubt }
-  }
-
-  none
 }
 
 // Reads "8" or "8 seats".
