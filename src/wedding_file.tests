@@ -92,6 +92,26 @@ test "a # that's plainly a comment, or plainly part of a name, is read that way"
   expect file.wedding.guests == ["Guest #1", "Guest# 2", "Cy"]
 }
 
+test "a comment without its spaces isn't taken for part of a name" {
+  line = each(
+    "table 1: 8, ramp #by the door",
+    "table 1: 8, ramp# by the door",
+    "table 1: 8, ramp #2nd from the door",
+    "table 1: 8, window #gone for now, ramp",
+    "guests: Ann, Bob #vegan, no nuts",
+    "guests: Ann, #Bob",
+    "guests: Ann #, Bob",
+  )
+  expect mistakes_in(line) == [
+    "1: this # may be a comment: put a space on each side, or end a name with it as in \"Guest #1\"",
+  ]
+}
+
+test "a number after a # may be in any script's digits" {
+  expect parse("guests: Guest #٢").wedding.guests == ["Guest #٢"]
+  expect mistakes_in("guests: Guest # {each("٢", "２")}") == mistakes_in("guests: Guest # 2")
+}
+
 test "an unusual line break can't hide a request, or join two guests" {
   line_break = each("\r", "\u{B}", "\u{C}", "\u{85}", "\u{2028}", "\u{2029}")
   (first, second) = each(("# Feuds", "apart: Ann, Bob"), ("guests: Cy", "Di"))
