@@ -61,3 +61,18 @@ test "a name that's marked as going on past a comma isn't cut in two" (seed: u32
     expect_meant_or_refused(type_out(edit rng, wedding, []).text, wedding)
   }
 }
+
+test "however a comment is spaced, none of it gets into the wedding" (seed: u32) {
+  var rng = random.new(seed)
+  wedding = any_wedding(edit rng)
+  lines = type_out(edit rng, wedding, []).text.lines().map(line => Text(line))
+  words: List<Text> = ["ramp", "Flo", "2nd", "by the door", "diet: vegan", "3 more", "(maybe)", "#"]
+  for at, line in lines {
+    for mark in [" # ", " #", "# ", "#", " ## ", ", #"] {
+      comment = rng.sample(words, rng.between(1, 3)).join(if rng.chance(0.5) { " " } else { ", " })
+      var typed = copy lines
+      typed[at] = "{line}{mark}{comment}"
+      expect_meant_or_refused(typed.join("\n"), wedding)
+    }
+  }
+}
