@@ -1,5 +1,6 @@
 // Spots an item of a list that may not be one whole name. Any guess at what was meant could give a
 // wrong answer, so each `about_` function returns what to tell the user, if there's a doubt.
+import unicode
 
 // The comma as it's typed in Arabic, Chinese, Japanese and Ethiopic, and likewise the semicolon.
 const other_commas = "،፣、，､﹐﹑︐︑"
@@ -20,6 +21,7 @@ fn count_of(text: Str, marks: Str) -> Int { text.char_list().count(c => marks.ch
 // An item is a guest, a feature or a number of seats.
 pub fn about_list(items: [Text]) -> Text? {
   for at, item in items {
+    if item.cut('#').1 is some(rest) and not is_numeral(rest.trim()) { return joined_comment }
     if first_of(item, other_commas + semicolons) is some(mark) {
       return "separate these with plain commas, and not with \"{mark}\""
     }
@@ -31,6 +33,11 @@ pub fn about_list(items: [Text]) -> Text? {
 
   none
 }
+
+const joined_comment =
+  "this # may be a comment: put a space on each side, or end a name with it as in \"Guest #1\""
+
+fn is_numeral(text: Str) -> Bool { not text.is_empty() and text.chars.all(unicode.is_digit) }
 
 fn has_open_bracket(item: Str) -> Bool { count_of(item, "([（") > count_of(item, ")]）") }
 

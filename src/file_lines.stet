@@ -70,7 +70,9 @@ fn without_comment(number: Int, line: Str) -> Text {
 const unclear_comment =
   "this # may not be a comment: write a name as \"Guest #1\", or give the comment its own line"
 
-pub fn starts_with_digit(text: Str) -> Bool { text.get(0) is some(first) and first.is_digit() }
+pub fn starts_with_digit(text: Str) -> Bool {
+  text.chars.first() is some(first) and unicode.is_digit(first)
+}
 
 fn split_line(number: Int, text: Str) -> Line {
   (head, list) = text.cut(':')
