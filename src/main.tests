@@ -48,6 +48,13 @@ test "a conflict is named, and exits with 1" with scenarios {
   })
 }
 
+test "a pasted name's direction marks don't show in the chart" with scenarios {
+  with_tool(() => {
+    expect run_command("-", input: "table 1: 2\nguests: \u{202A}Ann Lee\u{202C}, דן\u{200F}")
+      == CommandResult { stdout: "Table 1: 2 of 2 seats\n  Ann Lee\n  דן\n" }
+  })
+}
+
 test "what's printed is true of the wedding that was typed" (seed: u32) with scenarios {
   with_tool(() => {
     var rng = random.new(seed)

@@ -64,6 +64,26 @@ test "a character that doesn't show makes no new feature or guest" {
   expect mistakes_in("guests: Ann, {hidden}") == ["1: expected a line like \"guests: Ann, Bob\""]
 }
 
+test "a character that doesn't show changes no other part of a line" {
+  hidden = each("\u{FEFF}", "\u{200B}", "\u{200D}", "\u{200E}")
+  line = each(
+    "~guests: Ann",
+    "~",
+    "~# Friends",
+    "table 1: ~8~ seats, ramp ~# by the door",
+    "table 1: 1,~200",
+    "guests: Guest # ~1",
+    "needs ~: Bob",
+  )
+  text = "guests: Bob\n{line}"
+  expect file_lines.split(text.replace("~", hidden)) == file_lines.split(text.replace("~", ""))
+}
+
+test "a name keeps the joiners and selectors that it's spelled with" {
+  name = each("علی\u{200C}رضا", "葛\u{E0100}城", "Bo ❤\u{FE0F}\u{200D}🔥")
+  expect parse("guests: {name}").wedding.guests == [name]
+}
+
 test "a line of the wrong form is shown the right one" {
   expect mistakes_in("seat Ann: 1")
     == ["1: a line has to begin with one of: table, household, guests, together, apart, needs"]
