@@ -1,3 +1,4 @@
+import printf
 import random
 import ./model { random_requests, random_wedding }
 import ./typist { type_out, with_awkward_names }
@@ -45,6 +46,54 @@ test "every table, seat, guest and request is read as it was written" (seed: u32
     typed = type_out(edit rng, wedding, random_requests(edit rng, wedding))
     expect parse(typed.text) == WeddingFile { wedding, requests: typed.requests }
   }
+}
+
+const invisibles: List<Text> = [
+  "\u{AD}",
+  "\u{61C}",
+  "\u{200B}",
+  "\u{200C}",
+  "\u{200D}",
+  "\u{200E}",
+  "\u{200F}",
+  "\u{202A}",
+  "\u{202C}",
+  "\u{2060}",
+  "\u{2066}",
+  "\u{2069}",
+  "\u{FE0F}",
+  "\u{FEFF}",
+]
+
+// What a reader sees once the report has replaced what's unsafe to print.
+fn as_shown(text: Text) -> Text {
+  var shown = printf.replace_control_chars(text)
+  for invisible in invisibles { shown = shown.replace(invisible, "") }
+  shown
+}
+
+fn each_text(file: WeddingFile) -> List<Text> {
+  file.wedding.guests
+    + file.wedding.households.map(household => household.name)
+    + file.wedding.tables.flat_map(table => [table.name] + table.features)
+    + file.requests.map(request => request.text)
+}
+
+test "invisible characters anywhere in a file change nothing that shows" (seed: u32) {
+  var rng = random.new(seed)
+  wedding = with_awkward_names(edit rng, random_wedding(edit rng))
+  typed = type_out(edit rng, wedding, random_requests(edit rng, wedding))
+  var text = ""
+  for c in typed.text.chars {
+    while rng.chance(0.1) { text.add(invisibles[rng.below(invisibles.size)]) }
+    text.push_char(c)
+  }
+
+  file = parse(text)
+  expect each_text(file).map(as_shown) == each_text(parse(typed.text))
+  expect file.wedding.tables.map(table => table.seats) == wedding.tables.map(table => table.seats)
+  expect file.requests.map(each => (each.line, each.wish, each.guests))
+    == typed.requests.map(each => (each.line, each.wish, each.guests))
 }
 
 test "names match whatever their case, spacing or way of typing an accent" {
