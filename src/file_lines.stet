@@ -21,7 +21,7 @@ pub data Split { lines: List<Line>, mistakes: List<Mistake> }
 // Leaves out blank lines and comments. Each other line gives a Line or a Mistake.
 pub fn split(text: Str) -> Split {
   var lines = List<Line>(), mistakes = List<Mistake>()
-  for index, written in text.trim_prefix("\u{FEFF}").lines() {
+  for index, written in without_invisibles(text).lines() {
     {
       refuse_inner_break(index + 1, written)
       content = without_comment(index + 1, with_single_spaces(written))
@@ -32,6 +32,22 @@ pub fn split(text: Str) -> Split {
   }
 
   Split { lines, mistakes }
+}
+
+// Pasted text may have characters that don't show, such as direction marks and byte-order marks.
+// Emoji and some scripts are spelled with joiners and the like, so those stay in non-ASCII words.
+fn without_invisibles(text: Str) -> Text {
+  var kept = "", may_be_spelling = false
+  for c in text.chars {
+    if not unicode.is_default_ignorable(c) {
+      kept.push_char(c)
+      may_be_spelling = c.utf8_size() > 1 and not c.is_space()
+    } else if may_be_spelling and not c.is_unsafe_to_print() {
+      kept.push_char(c)
+    }
+  }
+
+  kept
 }
 
 // Some editors show these as the end of a line and others don't, so there's no telling where a
@@ -105,8 +121,8 @@ pub fn parse_seats(text: Str) -> Size? {
   Size.of(try text.lower_ascii().trim_suffix(" seats").trim_suffix(" seat").parse_digits(10))
 }
 
-// Two names are the same if they have the same key. Pasted text may have characters that don't
-// show, such as direction marks, and those mustn't make a second guest or a second feature.
+// Two names are the same if they have the same key. A character that doesn't show, such as a
+// joiner, mustn't make a second guest or a second feature.
 pub fn name_key(name: Str) -> Text {
   var visible = ""
   for c in name.chars {

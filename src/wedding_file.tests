@@ -108,8 +108,9 @@ test "a character that doesn't show makes no new feature or guest" {
   hidden = each("\u{200B}", "\u{200E}", "\u{202C}", "\u{AD}", "\u{FEFF}", "\u{1A}")
   file = parse("table 1: 2, near exit\nguests: Ann{hidden}\nneeds near {hidden} exit{hidden}: Ann")
   expect file.requests[0].wish == :needs("near exit") and file.requests[0].guests == [0]
+  quoted = if hidden == "\u{1A}" { "{hidden}Ann" } else { "Ann" }  // A control isn't dropped.
   expect mistakes_in("guests: Ann, {hidden}Ann")
-    == ["1: there's already a guest named \"{hidden}Ann\", on line 1"]
+    == ["1: there's already a guest named \"{quoted}\", on line 1"]
   expect mistakes_in("guests: Ann, {hidden}") == ["1: expected a line like \"guests: Ann, Bob\""]
 }
 
