@@ -48,6 +48,13 @@ test "every table, seat, guest and request is read as it was written" (seed: u32
   }
 }
 
+test "a curly apostrophe makes no new feature or guest" {
+  expect parse("table 1: 2, bride’s side\nguests: Al\nneeds bride's side: Al").requests[0].wish
+    == :needs("bride’s side")
+  expect mistakes_in("guests: O’Neil, O'Neil")
+    == ["1: there's already a guest named \"O'Neil\", on line 1"]
+}
+
 const invisibles: List<Text> = [
   "\u{AD}",
   "\u{61C}",
