@@ -96,7 +96,11 @@ fn Typist.feature(edit self, name: Text) -> Text {
 }
 
 fn Typist.respell(edit self, name: Str) -> Text {
+  // A word processor swaps these marks for ones that look much the same.
   @pick([Text(name), unicode.upper(name), unicode.lower(name), unicode.nfd(name)])
+    .replace("'", @pick(["'", "’", "‘", "ʼ"]))
+    .replace("-", @pick(["-", "\u{2010}", "\u{2011}", "–", "—"]))
+    .replace("\"", @pick(["\"", "“", "”"]))
 }
 
 // Returns the line without its extra spaces or its comment.
