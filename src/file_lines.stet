@@ -126,10 +126,21 @@ pub fn parse_seats(text: Str) -> Size? {
 pub fn name_key(name: Str) -> Text {
   var visible = ""
   for c in name.chars {
-    if not unicode.is_default_ignorable(c) and not c.is_unsafe_to_print() { visible.push_char(c) }
+    if unicode.is_default_ignorable(c) or c.is_unsafe_to_print() { continue }
+    visible.push_char(as_typed(c))
   }
 
   unicode.name_key(with_single_spaces(visible))
+}
+
+// Word processors replace these marks as they're typed, and plain editors don't.
+fn as_typed(c: Char) -> Char {
+  match c {
+    '‘' | '’' | 'ʼ' => '\''
+    '“' | '”' => '"'
+    '\u{2010}'..='\u{2014}' => '-'
+    else => c
+  }
 }
 
 pub fn Line.mistake(self, message: Str) -> Mistake { Mistake { line: @number, message } }
