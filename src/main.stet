@@ -81,7 +81,13 @@ fn main() -> u8 {
     }
   }
 
-  // A file that loads gets an answer, and the report is all that's printed.
+  // The file that's named gets loaded. If it loads, it gets an answer, and the report is all that's
+  // printed.
+  claim if cli.read<Options> never failed { load called }
+  claim before load(file) {
+    any cli.read<Options>(_, _, _, _, _) returned options { file == options.file }
+  }
+
   claim after load(_) returned _ { solve returned _ and report returned _ }
   claim if result != 5 {
     every report(_, _, _) returned text { io.printed() == text.bytes }
