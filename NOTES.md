@@ -10,7 +10,14 @@
   empty, so the command says that no request is to blame.
 - **Is the `#` in `guests: Guest # 1, Cy` a comment?** The spec leaves the layout open, and either
   guess could give a wrong chart. So a comment after other text is a mistake if it has a comma or
-  begins with a digit, even when it was meant as a comment.
+  begins with a digit, even when it was meant as a comment. So is a `#` in a list that lacks a space
+  and isn't a name's last number, as in `ramp #note` or `Guest #A`.
+- **Is `Ann & Bob` or `Gus +1` one guest, and is `Al Smith, Jr.` two?** A wrong count overfills a
+  table or gives a false "impossible", so these are mistakes. That also refuses one guest who's listed
+  as `Gus +1` or `Friend of Ann and Bob`. The alternative is to accept them with a warning.
+- **Should more slips be refused?** These look just like good lines, so they're taken as written:
+  `Lee, Ann` is two guests, names with only tabs between them are one, `ramp and shade` is one
+  feature, `table 1-3` is one table, and `table 1: 1, 200` has one seat and a feature called 200.
 
 ## Rules that must always hold
 1. A chart seats every guest once, and never splits a household.
@@ -34,6 +41,10 @@
 - No two tables, and no two households, can have the same name. A table may have 0 seats.
 - A table's seats have no comma, so `1,200` is a mistake, and so is a feature such as `200 seats`. A
   comma before the colon of a `table` or a `needs` line is a mistake too.
+- A guest's name can't have `&`, `+` or the word "and". After a comma, it can't be just Jr, Sr, II,
+  III, IV, Esq, MD or PhD.
+- No list can have a semicolon, another script's comma, or a comma inside brackets or double quotes.
+- Invisible characters aren't printed, apart from joiners and the like in non-ASCII words.
 - Lines end with LF or CR LF. Any other line break between two parts of a line is a mistake.
 - The same file always gets the same answer, unless time runs out.
 - The search leans toward the emptiest table, but a chart needn't be balanced. A guest may be alone at
