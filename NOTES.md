@@ -1,23 +1,9 @@
 # Notes
 
 ## Open questions about the spec
-- **Can a feature run out?** The spec gives a table "features", and no amounts. So a table with
-  wheelchair space suits any number of guests who need it, and each of them takes one seat.
-- **What if time runs out after a seating is proved impossible, but before the conflict is
-  trimmed?** The command says both things, and lists the conflict as far as it got, marked as not
-  fully trimmed. That has an exit code of its own.
-- **What if the households don't fit the tables even with no requests?** The trimmed conflict is then
-  empty, so the command says that no request is to blame.
-- **Is the `#` in `guests: Guest # 1, Cy` a comment?** The spec leaves the layout open, and either
-  guess could give a wrong chart. So a comment after other text is a mistake if it has a comma or
-  begins with a digit, even when it was meant as a comment. So is a `#` in a list that lacks a space
-  and isn't a name's last number, as in `ramp #note` or `Guest #A`.
-- **Is `Ann & Bob` or `Gus +1` one guest, and is `Al Smith, Jr.` two?** A wrong count overfills a
-  table or gives a false "impossible", so these are mistakes. That also refuses one guest who's listed
-  as `Gus +1` or `Friend of Ann and Bob`. The alternative is to accept them with a warning.
-- **Should more slips be refused?** These look just like good lines, so they're taken as written:
-  `Lee, Ann` is two guests, names with only tabs between them are one, `ramp and shade` is one
-  feature, `table 1-3` is one table, and `table 1: 1, 200` has one seat and a feature called 200.
+- **Should a doubtful list in an old chart be refused, as it is in a wedding file?** The ticket lists
+  a chart's mistakes, and that isn't one. So `Ann & Bob` there is one guest, who shows up in the
+  changes as gone, while Ann and Bob are new. A chart has no comments either.
 
 ## Rules that must always hold
 1. A chart seats every guest once, and never splits a household.
@@ -27,27 +13,48 @@
 5. The requests that are named as a conflict are ours, and really can't all be met.
 6. Dropping any one request of a trimmed conflict makes the rest of it workable.
 7. A search that runs out of time says so, and claims nothing that it hasn't established. It
-   doesn't give up, on a seating or on trimming, while there's time left.
+   doesn't give up, on a seating, on trimming or on moving fewer guests, while there's time left.
 8. Every table, seat, guest and request in the file reaches the search as written, or else the file
    is refused.
+9. When we're told "the fewest possible", no seating that works moves fewer guests.
+10. The changes list exactly the guests who moved, are new or are gone, with their true tables and
+    count.
+11. The old chart never bends a household, a table's size or a request, and never makes a seating
+    impossible.
 
 ## Other rules
+- A feature can't run out. A table with wheelchair space suits any number of guests who need it, and
+  each of them takes one seat.
+- If time runs out while a conflict is being trimmed, it's listed as far as it got, and marked so.
+- If the households don't fit the tables even with no requests, no request is blamed.
 - One line is one request, however many guests it names, so a conflict keeps or drops it whole.
 - A conflict lists its requests in the file's order. It may not be the smallest one there is.
 - A need for a feature that no table has is a conflict, and not a mistake in the file.
-- A file with no guests is a mistake. So is a request that names an unknown guest or one guest twice,
-  and a `together` or `apart` with only one guest. Mistakes in requests' names are only reported once
-  the other lines are right.
+- A file with no guests is a mistake. So is a request that names an unknown guest, an unknown table or
+  one guest twice, and a `together` or `apart` with only one guest. Mistakes in requests' names are
+  only reported once the other lines are right.
+- "Bear in mind" ends with the seats of each table that the conflict's `at` lines name, once each, in
+  the order of those lines.
 - No two tables, and no two households, can have the same name. A table may have 0 seats.
 - A table's seats have no comma, so `1,200` is a mistake, and so is a feature such as `200 seats`. A
-  comma before the colon of a `table` or a `needs` line is a mistake too.
+  comma before the colon of a `table`, `needs` or `at` line is a mistake too.
+- A doubtful list is refused, with no warning in its place. Slips that look just like good lines are
+  taken as written: `ramp and shade` is one feature, `table 1-3` is one table, and `table 1: 1, 200`
+  has one seat and a feature called 200.
 - A guest's name can't have `&`, `+` or the word "and". After a comma, it can't be just Jr, Sr, II,
   III, IV, Esq, MD or PhD.
 - No list can have a semicolon, another script's comma, or a comma inside brackets or double quotes.
 - Invisible characters aren't printed, apart from joiners and the like in non-ASCII words.
 - Lines end with LF or CR LF. Any other line break between two parts of a line is a mistake.
-- The same file always gets the same answer, unless time runs out.
-- The search leans toward the emptiest table, but a chart needn't be balanced. A guest may be alone at
-  a table, and empty tables are listed too.
-- The time limit covers searching and trimming, but not reading the file.
+- The same files always get the same answer, unless time runs out.
+- A fresh search leans toward the emptiest table, but a chart needn't be balanced. A guest may be alone
+  at a table, and empty tables are listed too.
+- The time limit covers all of the searching and trimming, but not reading the files.
 - Charts, conflicts and timeouts go to standard output, and mistakes to standard error.
+- With `--keep`, moved and new guests are listed in the wedding file's order, and then departed ones in
+  the old chart's. Guests and tables are spelled as the wedding file spells them, where it has them.
+- If no seating exists, `--keep` doesn't change the answer. But the old chart still has to be readable.
+- In an old chart, `Table` and `Changes:` need their capitals, and any kind of space indents a line. A
+  row with a blank name or a second colon is a mistake, and so is a row above the first table.
+- An old chart's mistakes are only reported once the wedding file is right.
+- A control character in a name is printed as U+FFFD, and still matches that name in an old chart.
