@@ -12,6 +12,7 @@ pub table Keyword | has_label: Bool | example: Str {
   together        | false           | "together: Ann, Bob"
   apart           | false           | "apart: Ann, Bob"
   needs           | true            | "needs near exit: Ann"
+  at              | true            | "at Garden: Ann, Bob"
 }
 
 pub data Line { number: Int, text: Text, keyword: Keyword, label: Text, items: List<Text> }
@@ -105,7 +106,7 @@ fn split_line(number: Int, text: Str) -> Line {
   }
 
   // "needs ramp, shade" would otherwise ask for one feature, which no table can have.
-  if keyword is :table | :needs and has_separator(label else "") {
+  if keyword is :table | :needs | :at and has_separator(label else "") {
     fail Mistake { line: number, message: "name only one before the colon, with a line for each" }
   }
 

@@ -65,6 +65,9 @@ pub spec fn says_wish(line: Line, wish: Wish, tables: [Table]) -> Bool {
     :needs(feature) => line.keyword is :needs and every table in tables {
       table.features.has(feature) == has_name(table.features, line.label)
     }
+    :at(named) => line.keyword is :at and named < tables.size and every at, table in tables {
+      (name_key(table.name) == name_key(line.label)) == (at == named)
+    }
   }
 }
 
@@ -79,7 +82,7 @@ pub spec fn is_request(line: Line, request: Request, wedding: Wedding) -> Bool {
 }
 
 pub spec fn has_the_requests(lines: [Line], requests: [Request], wedding: Wedding) -> Bool {
-  written = lines.filter(line => line.keyword is :together | :apart | :needs)
+  written = lines.filter(line => line.keyword is :together | :apart | :needs | :at)
   requests.size == written.size
     and every at in 0..written.size { is_request(written[at], requests[at], wedding) }
 }

@@ -13,6 +13,7 @@ import ./wedding_file { WeddingFile }
 //   together: Ann Lee, Cy
 //   apart: Cy, Di
 //   needs wheelchair space: Bob Lee
+//   at Garden: Cy
 data Options {
   file: cli.FileOrDash,
   time_limit: Duration = 30s,  // how long to search, as in 90s or 5m

@@ -50,10 +50,15 @@ pub fn random_requests(edit rng: random.Rng, wedding: Wedding) -> List<Request> 
   var requests = List<Request>()
   for line in 0..rng.between(0, 7) {
     several = rng.sample(everyone, min(if rng.chance(0.8) { 2 } else { 3 }, everyone.size))
-    requests.push(match rng.below(6) {
+    requests.push(match rng.below(7) {
       0 => Request { wish: :together, guests: several, line }
       1 => Request { wish: :needs(features[rng.below(2)]), guests: several, line }
       2 => Request { wish: :needs(features[rng.below(2)]), guests: several[..1], line }
+      3 if not wedding.tables.is_empty() => Request {
+        wish: :at(rng.below(wedding.tables.size)),
+        guests: several[..rng.between(1, 2)],
+        line,
+      }
       else => Request { wish: :apart, guests: several, line }
     })
   }
@@ -86,6 +91,7 @@ fn is_good_so_far(wedding: Wedding, requests: [Request], seating: [Size]) -> Boo
         :together => Set.of(tables).size <= 1
         :apart => Set.of(tables).size == tables.size
         :needs(feature) => tables.all(table => wedding.tables[table].features.has(feature))
+        :at(named) => tables.all(table => table == named)
       }
     })
 }

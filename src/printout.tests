@@ -83,7 +83,7 @@ fn expect_true_lack_of_room(wedding: Wedding, printed: Str) {
   }
 }
 
-// It has the households and the features that the requests touch on, and nothing else.
+// It has the households, the features and the tables that the requests touch on, and nothing else.
 fn expect_true_background(wedding: Wedding, named: [Request], background: Str) {
   var expected = Set<Text>()
   for request in named {
@@ -91,6 +91,10 @@ fn expect_true_background(wedding: Wedding, named: [Request], background: Str) {
       if not household.members.any(guest => request.guests.has(guest)) { continue }
       names = household.members.map(guest => wedding.guests[guest]).join(", ")
       _ = expected.add("  household {household.name}: {names}")
+    }
+
+    if request.wish is :at(at) {
+      _ = expected.add("  table {wedding.tables[at].name} has {seats(wedding.tables[at].seats)}")
     }
 
     :needs(feature) = request.wish else continue

@@ -1,7 +1,7 @@
 // Turns a wedding and its requests into a puzzle about parties.
 import ./parties { Parties, follows, load_counts_guests, plan_of }
 import ./puzzle { Puzzle, are_mutual, load, solves }
-import ./wedding { Request, Wedding, have_feature, sit_apart, works }
+import ./wedding { Request, Wedding, have_feature, sit_apart, sit_at, works }
 
 pub fn to_puzzle(wedding: Wedding, requests: [Request], parties: Parties) -> Puzzle {
   // Every seating that works is a solution, so an unsolvable puzzle means an impossible wedding.
@@ -20,6 +20,7 @@ pub fn to_puzzle(wedding: Wedding, requests: [Request], parties: Parties) -> Puz
       }
       :needs(feature) =>
         forbid_tables_without(edit puzzle, wedding, parties, feature, request.guests)
+      :at(table) => forbid_other_tables(edit puzzle, parties, table, request.guests)
     }
   }
 
@@ -154,5 +155,21 @@ fn forbid_tables_without(
   for at, table in wedding.tables {
     if table.features.has(feature) { continue }
     for guest in guests { puzzle.forbid(parties.of_guest[guest], at) }
+  }
+}
+
+fn forbid_other_tables(edit puzzle: Puzzle, parties: Parties, table: Size, guests: [Size]) {
+  claim puzzle.sizes == old puzzle.sizes and puzzle.room == old puzzle.room
+  claim every seating: List<Size> {
+    if follows(parties, seating, plan_of(parties, seating))
+        and sit_at(table, guests, seating)
+        and solves(old puzzle, plan_of(parties, seating)) {
+      solves(puzzle, plan_of(parties, seating))
+    }
+  }
+
+  for other in 0..puzzle.room.size {
+    if other == table { continue }
+    for guest in guests { puzzle.forbid(parties.of_guest[guest], other) }
   }
 }

@@ -156,11 +156,13 @@ fn conflict_lines(conflict: Conflict, time_limit: Duration) -> List<Text> {
 
 // The requests alone may not show why they conflict, so this adds what they touch on.
 fn background(wedding: Wedding, conflict: Conflict) -> List<Text> {
-  var named = Set<Size>(), features = Set<Text>(), lines: List<Text> = ["", "Bear in mind:"]
+  var named = Set<Size>(), features = Set<Text>(), tables = Set<Size>()
+  var lines: List<Text> = ["", "Bear in mind:"]
   heading_size = lines.size
   for request in conflict.requests {
     named.extend(request.guests)
     if request.wish is :needs(feature) { _ = features.add(feature) }
+    if request.wish is :at(table) { _ = tables.add(table) }
   }
 
   for household in wedding.households {
@@ -170,6 +172,10 @@ fn background(wedding: Wedding, conflict: Conflict) -> List<Text> {
   }
 
   for feature in features { lines.push("  {feature_line(wedding.tables, feature)}") }
+  for at in tables {
+    lines.push("  table {wedding.tables[at].name} has {seats(wedding.tables[at].seats)}")
+  }
+
   if lines.size > heading_size { lines } else { [] }
 }
 

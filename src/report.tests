@@ -64,6 +64,26 @@ test "a feature that no table has is pointed out" {
     """
 }
 
+test "the tables that `at` lines name come last, once each, in the order of those lines" {
+  file = wedding_file.parse("""
+    table Garden: 4
+    table Window: 1, shade
+    guests: Ann, Bob, Cy
+    at window: Ann
+    at Garden: Bob
+    at Window: Cy
+    needs shade: Bob
+    """)
+  conflict = Conflict { requests: file.requests, is_trimmed: false }
+  expect report(file.wedding, :impossible(conflict), 5s).ends_with("""
+    Bear in mind:
+      "shade" is at table Window (1 seat)
+      table Window has 1 seat
+      table Garden has 4 seats
+
+    """)
+}
+
 test "a conflict that isn't trimmed doesn't promise that dropping one request helps" {
   text = shown(:impossible(Conflict { requests: sample().requests, is_trimmed: false }))
   expect text.contains("ran out of time after 5s, before it had finished trimming")

@@ -84,6 +84,7 @@ fn Typist.request(edit self, wedding: Wedding, request: Request) -> Request {
     :together => @respell("together")
     :apart => @respell("apart")
     :needs(feature) => "{@respell("needs")} {@feature(feature)}"
+    :at(table) => "{@respell("at")} {@respell(wedding.tables[table].name)}"
   }
 
   text = @line(head, request.guests.map(guest => @respell(wedding.guests[guest])))

@@ -7,7 +7,7 @@ pub data Wedding { guests: List<Text>, households: List<Household>, tables: List
 pub data Household { name: Text, members: List<Size> }
 pub data Table { name: Text, seats: Size, features: List<Text> }
 
-pub type Wish = together | apart | needs(feature: Text)
+pub type Wish = together | apart | needs(feature: Text) | at(table: Size)
 
 // `line` and `text` say where and how the request was written, so that a conflict can name it.
 pub data Request { wish: Wish, guests: List<Size>, line: Int = 0, text: Text = "" }
@@ -44,11 +44,16 @@ pub spec fn have_feature(wedding: Wedding, feature: Text, guests: [Size], seatin
   }
 }
 
+pub spec fn sit_at(table: Size, guests: [Size], seating: [Size]) -> Bool {
+  every guest in guests { seating.get(guest) == table }
+}
+
 pub spec fn honors(wedding: Wedding, request: Request, seating: [Size]) -> Bool {
   match request.wish {
     :together => share_a_table(request.guests, seating)
     :apart => sit_apart(request.guests, seating)
     :needs(feature) => have_feature(wedding, feature, request.guests, seating)
+    :at(table) => sit_at(table, request.guests, seating)
   }
 }
 
@@ -101,6 +106,7 @@ fn Wedding.is_honored(self, request: Request, seating: [Size]) -> Bool {
     :together => are_together(request.guests, seating)
     :apart => are_apart(request.guests, seating)
     :needs(feature) => request.guests.all(guest => @tables[seating[guest]].features.has(feature))
+    :at(table) => request.guests.all(guest => seating[guest] == table)
   }
 }
 

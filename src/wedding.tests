@@ -40,3 +40,10 @@ test "a need is met only if each of the guests has the feature" {
   expect small_wedding().accepts(requests, [1, 1, 0, 0])
   expect not small_wedding().accepts(requests, [1, 1, 0, 1])
 }
+
+test "at means that each of the guests has that table" {
+  requests = [Request { wish: :at(0), guests: [2, 3] }]
+  expect small_wedding().accepts(requests, [1, 1, 0, 0])
+  expect not small_wedding().accepts(requests, [1, 1, 0, 1])
+  expect not small_wedding().accepts(requests, [0, 0, 1, 1])
+}

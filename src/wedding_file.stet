@@ -38,8 +38,11 @@ pub fn parse(text: Str) -> WeddingFile {
       has_the_requests(split.lines[..at], requests, reader.wedding)
     }
 
-    wish = reader.wish(line) else continue
-    requests.push(reader.request(wish, line)) catch mistake { mistakes.push(mistake) }
+    {
+      if reader.wish(line) is some(wish) { requests.push(reader.request(wish, line)) }
+    } catch mistake {
+      mistakes.push(mistake)
+    }
   }
 
   if not mistakes.is_empty() { fail Mistakes { all: mistakes } }
@@ -50,6 +53,7 @@ pub fn parse(text: Str) -> WeddingFile {
 type Reader {
   wedding: Wedding = Wedding { guests: [], households: [], tables: [] },
   guests: Map<Text, KnownGuest> = Map(),
+  tables: Map<Text, Size> = Map(),
   table_lines: Map<Text, Int> = Map(),
   household_lines: Map<Text, Int> = Map(),
   features: Map<Text, Text> = Map(),
@@ -64,6 +68,7 @@ spec fn has_read(reader: Reader, lines: [Line]) -> Bool {
     and has_the_tables(lines, reader.wedding.tables)
     and knows_its_guests(reader)
     and knows_its_features(reader)
+    and knows_its_tables(reader)
 }
 
 spec fn knows_its_guests(reader: Reader) -> Bool {
@@ -83,7 +88,13 @@ spec fn knows_its_features(reader: Reader) -> Bool {
     }
 }
 
-// A request has to wait until all of the guests are known.
+spec fn knows_its_tables(reader: Reader) -> Bool {
+  (every key, at in reader.tables {
+    at < reader.wedding.tables.size and name_key(reader.wedding.tables[at].name) == key
+  }) and every at, table in reader.wedding.tables { reader.tables.get(name_key(table.name)) == at }
+}
+
+// A request has to wait until all of the guests and tables are known.
 fn Reader.add(edit self, line: Line) {
   claim every lines: List<Line> {
     if succeeds and has_read(old self, lines) { has_read(self, lines + [line]) }
@@ -94,7 +105,7 @@ fn Reader.add(edit self, line: Line) {
     :household => @add_household(line)
     :guests => _ = @add_guests(line)
     :needs => _ = @feature(line.label)
-    :together | :apart => {}
+    :together | :apart | :at => {}
   }
 }
 
@@ -119,6 +130,7 @@ fn Reader.add_table(edit self, line: Line) {
 
   var features = List<Text>()
   for name in line.items[1..] { features.push_unique(@feature(name)) }
+  @tables[name_key(line.label)] = @wedding.tables.size
   @wedding.tables.push(Table { name: line.label, seats, features })
 }
 
@@ -171,8 +183,14 @@ fn Reader.add_guests(edit self, line: Line) -> List<Size> {
 
 // Returns none if the line isn't a request.
 fn Reader.wish(self, line: Line) -> Wish? {
-  claim (result is not none) == (line.keyword is :together | :apart | :needs)
-  claim if result is some(wish) and knows_its_features(self) {
+  claim if succeeds {
+    (result is not none) == (line.keyword is :together | :apart | :needs | :at)
+  }
+
+  claim if succeeds
+      and result is some(wish)
+      and knows_its_features(self)
+      and knows_its_tables(self) {
     says_wish(line, wish, @wedding.tables)
   }
 
@@ -180,6 +198,10 @@ fn Reader.wish(self, line: Line) -> Wish? {
     :together => :together
     :apart => :apart
     :needs => :needs(@features[name_key(line.label)])
+    :at => :at(
+      @tables.get(name_key(line.label))
+        else fail line.mistake("there's no table named \"{line.label}\"")
+    )
     :table | :household | :guests => none
   }
 }

@@ -143,7 +143,7 @@ test "a name keeps the joiners and selectors that it's spelled with" {
 
 test "a line of the wrong form is shown the right one" {
   expect mistakes_in("seat Ann: 1")
-    == ["1: a line has to begin with one of: table, household, guests, together, apart, needs"]
+    == ["1: a line has to begin with one of: table, household, guests, together, apart, needs, at"]
   expect mistakes_in(each("table: 8", "table 1", "table 1:"))
     == ["1: expected a line like \"table Garden: 8, near exit\""]
   expect mistakes_in(each("guests Lee: Ann", "guests: Ann,, Bob", "guests: Ann guests: Bob"))
@@ -281,6 +281,15 @@ test "a request names enough known guests, each of them once" {
     "3: \"ann\" is named twice",
     "4: \"together\" needs at least two guests",
   ]
+}
+
+test "an `at` line names one known table, which may come later in the file" {
+  expect parse("AT window: Ann\ntable 1: 1\ntable Window: 1\nguests: Ann").requests
+    == [Request { wish: :at(1), guests: [0], line: 1, text: "AT window: Ann" }]
+  expect mistakes_in("table Garden: 4\nguests: Ann, Bob\nat Terrace: Ann\nat Garden: Al")
+    == ["3: there's no table named \"Terrace\"", "4: there's no guest named \"Al\""]
+  expect mistakes_in("at: Ann") == ["1: expected a line like \"at Garden: Ann, Bob\""]
+  expect mistakes_in("at 1, 2: Ann") == ["1: name only one before the colon, with a line for each"]
 }
 
 test "a damaged file is refused, or only refers to guests that it has" (at: u16, byte: u8?) {
