@@ -37,7 +37,7 @@ pub fn split(text: Str) -> Split {
 
 // Pasted text may have characters that don't show, such as direction marks and byte-order marks.
 // Emoji and some scripts are spelled with joiners and the like, so those stay in non-ASCII words.
-fn without_invisibles(text: Str) -> Text {
+pub fn without_invisibles(text: Str) -> Text {
   var kept = "", may_be_spelling = false
   for c in text.chars {
     if not unicode.is_default_ignorable(c) {
@@ -53,7 +53,7 @@ fn without_invisibles(text: Str) -> Text {
 
 // Some editors show these as the end of a line and others don't, so there's no telling where a
 // comment or a name was meant to stop.
-fn refuse_inner_break(number: Int, line: Str) {
+pub fn refuse_inner_break(number: Int, line: Str) {
   for c in unicode.trim(line).chars {
     if c is '\r' | '\u{B}' | '\u{C}' | '\u{85}' | '\u{2028}' | '\u{2029}' {
       message = "there's an unusual line break here: save the file with LF or CR LF line endings"
@@ -63,7 +63,7 @@ fn refuse_inner_break(number: Int, line: Str) {
 }
 
 // Text that's pasted from a document may have tabs or no-break spaces, which look like any other.
-fn with_single_spaces(line: Str) -> Text {
+pub fn with_single_spaces(line: Str) -> Text {
   var spaced = ""
   for c in line.chars {
     spaced.push_char(if c.is_space() { ' ' } else { c })

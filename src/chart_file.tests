@@ -1,0 +1,82 @@
+import random
+import ./model { random_wedding }
+import ./report { report }
+import ./solver { solve }
+import ./typist { with_awkward_names }
+import ./wedding_file
+
+const plan = "table Garden: 4\ntable Bride's: 4\nhousehold Lee: Ann Lee, Bob\nguests: Cy"
+
+fn places_in(text: Str, wedding_text: Str = plan) -> List<Text> {
+  chart = parse(text, wedding_file.parse(wedding_text).wedding) else panic("it has no tables")
+  chart.table_of.map((guest, table) => "{guest} at {table}")
+}
+
+fn mistakes_in(text: Str) -> List<Text> {
+  wedding = wedding_file.parse(plan).wedding
+  _ = parse(text, wedding) catch mistakes {
+    return mistakes.all.map(mistake => "{mistake.line}: {mistake.message}")
+  }
+
+  []
+}
+
+test "guests come in the chart's order, and names are spelled as the wedding spells them" {
+  expect places_in("""
+    Table BRIDE’S: 9 of 2 seats (shade: some, ramp)
+      Lee, Sr.: bob, ann  lee
+      ZED
+
+    Table Band:
+      Cy, Di & Ed
+    """)
+    == ["Bob at Bride's", "Ann Lee at Bride's", "ZED at Bride's", "Cy at Band", "Di & Ed at Band"]
+}
+
+test "an editor's marks, spaces and line endings change nothing" {
+  indent = each(" ", "\t", "\u{A0}", "\u{200E}  ")
+  expect places_in("\u{FEFF}Table  Garden :\r\n \t\r\n{indent}Cy \r\n") == ["Cy at Garden"]
+}
+
+test "everything from an unindented Changes line on is skipped" {
+  expect places_in("Table 1:\n  Changes: Cy\nChanges: 1\n  Cy: new\nTable 1:\n?") == ["Cy at 1"]
+}
+
+test "a name that was printed without its control character still matches" {
+  text = "table \u{1B}1: 1\nguests: A\u{80}nn"
+  printed = report(wedding_file.parse(text).wedding, :seated([0]), 1s)
+  expect places_in(printed, text) == ["A\u{80}nn at \u{1B}1"]
+}
+
+test "any other line is a mistake" {
+  line = each("Cy", "table 2: 4", "Table 2", "Table :", "Table: 2", "Tables 2:", "# 2", "Changes")
+  expect mistakes_in("Table 1:\n{line}")
+    == ["2: expected a line like \"Table Garden:\", or indented guests"]
+  expect mistakes_in("Table 1:\n  {each("Lee:", "Bob,", "Bob,, Cy", "Lee: Bob Ng: Cy")}")
+    == ["2: expected guests like \"Cy\" or \"Lee: Ann, Bob\""]
+  expect mistakes_in("\n  Cy\nTable 1:") == ["2: these guests aren't under any table"]
+  expect mistakes_in("Table 1: 1 of 1 seat\r  Cy")
+    == ["1: there's an unusual line break here: save the file with LF or CR LF line endings"]
+}
+
+test "no guest or table can be listed twice, even one that's gone" {
+  expect mistakes_in("Table Band:\n  Cy\n  Zed, zed\nTable BAND:\n  Lee: Bob, cy") == [
+    "3: guest \"zed\" is already on line 3",
+    "4: table \"BAND\" is already on line 1",
+    "5: guest \"cy\" is already on line 2",
+  ]
+}
+
+test "a chart needs a table, but no guests" {
+  expect parse(each("", " \n", "Changes:\nTable 1:"), wedding_file.parse(plan).wedding) is none
+  expect places_in("Table 1:") == []
+}
+
+test "every chart that's printed is read back" (seed: u32) {
+  var rng = random.new(seed)
+  wedding = with_awkward_names(edit rng, random_wedding(edit rng))
+  :seated(seating) = solve(wedding, [], 1m) else return
+  var table_of = Map<Text, Text>()
+  for guest, at in seating { table_of[wedding.guests[guest]] = wedding.tables[at].name }
+  expect parse(report(wedding, :seated(seating), 1m), wedding) == OldChart { table_of }
+}
