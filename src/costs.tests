@@ -1,0 +1,17 @@
+import ./chart_file
+import ./wedding_file
+
+test "a party costs one for each guest who had another table, and new guests are free" {
+  file = wedding_file.parse("""
+    table 1: 9
+    table 2: 9
+    table 3: 9
+    household Lee: Ann, Bob, Cy
+    guests: Di, Ed, Flo
+    together: Flo, Ann
+    """)
+  chart = chart_file.parse("Table 1:\n Ann, Bob, Zed\nTable 2:\n Flo\nTable 4:\n Di", file.wedding)
+    else panic("it has no tables")
+  expect to_costs(file.wedding, chart, Parties(file.wedding, file.requests))
+    == [[1, 2, 3], [1, 1, 1], [0, 0, 0]]
+}
