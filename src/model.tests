@@ -1,6 +1,7 @@
-// Small random weddings, and a slow, obvious judge of them that's written from SPEC.md. It shares
-// only the data types with the program.
+// Small random weddings, and a slow, obvious judge of them that's written from SPEC.md and
+// NOTES.md. It shares only the data types with the program.
 import random
+import ./chart_file { OldChart }
 import ./wedding { Household, Request, Table, Wedding }
 
 const features: List<Text> = ["exit", "ramp"]
@@ -64,6 +65,50 @@ pub fn random_requests(edit rng: random.Rng, wedding: Wedding) -> List<Request> 
   }
 
   requests
+}
+
+// It may split households and overfill tables, lack some guests, and have a guest or a table that's
+// gone.
+pub fn random_chart(edit rng: random.Rng, wedding: Wedding) -> OldChart {
+  tables = wedding.tables.map(table => table.name)
+    + if rng.chance(0.3) or wedding.tables.is_empty() { ["Old table"] } else { [] }
+  var places = List<(Text, Text)>(), at = 0
+  for guest in wedding.guests + ["Old friend", "Old flame"] {
+    if rng.chance(0.6) { at = rng.below(tables.size) }
+    if rng.chance(0.85) { places.push((guest, tables[at])) }
+  }
+
+  rng.shuffle(edit places)
+  OldChart { table_of: Map.of_pairs(places.sorted_by(place => place.1[..])) }
+}
+
+// `seating` may have tables for just the first few guests.
+pub fn moved_count(wedding: Wedding, chart: OldChart, seating: [Size]) -> Int {
+  chart.table_of.count((name, table) => {
+    wedding.guests.find(name) is some(guest)
+      and seating.get(guest) is some(at)
+      and wedding.tables[at].name != table
+  })
+}
+
+// Tries each table for each guest in turn. Returns none if no seating moves fewer than `below`.
+pub fn fewest_moves(
+  wedding: Wedding,
+  requests: [Request],
+  chart: OldChart,
+  start: [Size] = [],
+  below: Int = Int.max_value(),
+) -> Int? {
+  moved = moved_count(wedding, chart, start)
+  if moved >= below or not is_good_so_far(wedding, requests, start) { return none }
+  if start.size == wedding.guests.size { return moved }
+  var fewest: Int? = none
+  for table in 0..wedding.tables.size {
+    fewest =
+      fewest_moves(wedding, requests, chart, start + [Size(table)], fewest else below) else fewest
+  }
+
+  fewest
 }
 
 pub fn is_good(wedding: Wedding, requests: [Request], seating: [Size]) -> Bool {

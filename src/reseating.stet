@@ -1,0 +1,94 @@
+// Improves a seating until it moves as few guests as possible from an old chart.
+import ./budget { Budget }
+import ./changes { Change, are_the_changes, count_moves, moves, moves_at_least }
+import ./chart_file { OldChart }
+import ./cost_search { search_within }
+import ./costs { to_costs }
+import ./guide { Guide }
+import ./parties { Parties }
+import ./reduction { to_puzzle }
+import ./search { Outcome }
+import ./wedding { Request, Wedding, works }
+
+// `is_fewest` is false if time ran out first, so that some other seating may move fewer guests.
+pub data Reseating { seating: List<Size>, changes: List<Change>, is_fewest: Bool }
+
+pub spec fn is_reseating(
+  wedding: Wedding,
+  requests: [Request],
+  chart: OldChart,
+  found: Reseating,
+) -> Bool {
+  works(wedding, requests, found.seating)
+    and are_the_changes(wedding, chart, found.seating, found.changes)
+    and if found.is_fewest {
+      moves_at_least(wedding, requests, chart, moves(wedding, chart, found.seating))
+    }
+}
+
+// Each round halves its way to the lowest limit on moves that it has the steps to meet.
+pub fn improve(
+  wedding: Wedding,
+  requests: [Request],
+  chart: OldChart,
+  first: [Size],
+  deadline: MonotonicTime,
+) -> Reseating {
+  proved require works(wedding, requests, first)
+  claim is_reseating(wedding, requests, chart, result)
+  claim result.is_fewest or budget.has_seen(deadline)
+
+  var best = copy first, best_moves = count_moves(changes.list(wedding, chart, first))
+  var floor = 0, round = 0
+  var low = 0  // This round has tried the limits below this.
+  while floor < best_moves and not budget.has_passed(deadline) {
+    limit = (low + best_moves - 1) / 2
+    match attempt_within(wedding, requests, chart, limit, round, deadline) {
+      :found(seating) => {
+        best = seating
+        best_moves = count_moves(changes.list(wedding, chart, best))
+        if best_moves > limit { panic("the seating that was found moves too many guests") }
+      }
+      :impossible => (floor, low) = (limit + 1, limit + 1)
+      :undecided => low = limit + 1
+    }
+
+    if low >= best_moves { (low, round) = (floor, round + 1) }
+  }
+
+  Reseating {
+    changes: changes.list(wedding, chart, best),
+    seating: best,
+    is_fewest: floor >= best_moves,
+  }
+}
+
+const steps_per_party = 4
+
+// Looks for a seating that moves at most `limit` guests. Rounds are as they are for `attempt`.
+fn attempt_within(
+  wedding: Wedding,
+  requests: [Request],
+  chart: OldChart,
+  limit: Int,
+  round: Int,
+  deadline: MonotonicTime,
+) -> Outcome {
+  claim if result is :found(seating) { works(wedding, requests, seating) }
+  claim if result is :impossible { moves_at_least(wedding, requests, chart, limit + 1) }
+
+  parties = Parties(wedding, requests)
+  puzzle = to_puzzle(wedding, requests, parties)
+  costs = to_costs(wedding, chart, parties)
+  steps = (steps_per_party * puzzle.sizes.size + 1) << round
+  var guide = Guide(puzzle, round, deadline), budget = Budget { steps, deadline }
+  match search_within(puzzle, costs, limit, edit guide, edit budget) {
+    :found(plan) => {
+      seating = parties.seating(plan)
+      if not wedding.accepts(requests, seating) { panic("the seating that was found doesn't work") }
+      :found(seating)
+    }
+    :impossible => :impossible
+    :undecided => :undecided
+  }
+}
