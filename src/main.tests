@@ -141,3 +141,262 @@ test "the help shows the file's layout, and a bad command line exits with 2" wit
     expect run_command("plan --time-limit soon").exit_code == 2
   })
 }
+
+test "an old chart that can't be used exits with 2" with scenarios {
+  with_tool(() => {
+    expect run_command("plan --keep x") == refusal("seater: \"x\": no such file or folder\n")
+    write_file(
+      "x",
+      "Table Garden: 2 of 4 seats\n  Ann\n  Bob\n\nTable Window: 0 of 4 seats\n  ann\n",
+    )
+    expect run_command("plan --keep x")
+      == refusal("seater: x:6: guest \"ann\" is already on line 2\n")
+    expect run_command("plan --keep -", input: "\n") == refusal("seater: -: there are no tables\n")
+    both = run_command("- --keep -", input: plan)
+    expect both.exit_code == 2 and both.stdout == "" and both.stderr.contains("can't both be -")
+  })
+}
+
+// Either file may be standard input.
+fn expect_kept(wedding: Str, old_chart: Str, exit_code: u8, stdout: Str) {
+  with_tool(() => {
+    write_file("wedding", wedding)
+    write_file("chart", old_chart)
+    expected = CommandResult { exit_code, stdout }
+    expect run_command("wedding --keep chart") == expected
+    expect run_command("wedding --keep -", input: old_chart) == expected
+    expect run_command("- --keep chart", input: wedding) == expected
+  })
+}
+
+test "names match loosely, and the last run's changes are skipped" with scenarios {
+  wedding = """
+    table Garden: 4, near exit
+    table Window: 4
+    table Band: 2
+    household Lee: Ann Lee, Bob Lee
+    guests: Cy, Di
+    apart: Cy, Di
+    """
+  old_chart = """
+    Table WINDOW: 3 of 4 seats
+      Lee: ann lee, Bob Lee
+      Di
+
+    Table Garden: 1 of 4 seats (near exit)
+      Cy
+
+    Changes: 1 guest moved, the fewest possible.
+      Cy: from Window to Garden
+      Zed: gone, was at Garden
+    """
+  expect_kept(wedding, old_chart, 0, """
+    Table Garden: 1 of 4 seats (near exit)
+      Cy
+
+    Table Window: 3 of 4 seats
+      Lee: Ann Lee, Bob Lee
+      Di
+
+    Table Band: 0 of 2 seats
+
+    Changes: 0 guests moved, the fewest possible.
+
+    """)
+}
+
+test "two guests swap, so that a household needn't move" with scenarios {
+  wedding = """
+    table Garden: 4
+    table Window: 4
+    table Band: 3
+    household Lee: Ann, Bob, Cy
+    household Ng: Eve, Fay
+    household Ruiz: Ivo, Jo, Kit
+    guests: Di, Gus, Hana
+    together: Eve, Gus
+    apart: Ann, Di
+    """
+  old_chart = """
+    Table Garden: 4 of 4 seats
+      Lee: Ann, Bob, Cy
+      Di
+
+    Table Window: 4 of 4 seats
+      Ng: Eve, Fay
+      Gus
+      Hana
+
+    Table Band: 3 of 3 seats
+      Ruiz: Ivo, Jo, Kit
+    """
+  expect_kept(wedding, old_chart, 0, """
+    Table Garden: 4 of 4 seats
+      Lee: Ann, Bob, Cy
+      Hana
+
+    Table Window: 4 of 4 seats
+      Ng: Eve, Fay
+      Di
+      Gus
+
+    Table Band: 3 of 3 seats
+      Ruiz: Ivo, Jo, Kit
+
+    Changes: 2 guests moved, the fewest possible.
+      Di: from Garden to Window
+      Hana: from Window to Garden
+
+    """)
+}
+
+test "new and departed guests count for nothing" with scenarios {
+  wedding = """
+    table Garden: 6, ramp
+    table Window: 5
+    household Lee: Ann, Bob, Cy
+    household Ng: Eve, Fay
+    guests: Di, Gus, Hana
+    needs ramp: Eve
+    apart: Hana, Eve
+    together: Di, Gus
+    """
+  old_chart = """
+    Table Garden: 6 of 6 seats (ramp)
+      Lee: Ann, Bob, Cy
+      Di
+      Gus
+      Zed
+
+    Table Window: 2 of 5 seats
+      Hana
+      Abe
+    """
+  expect_kept(wedding, old_chart, 0, """
+    Table Garden: 5 of 6 seats (ramp)
+      Lee: Ann, Bob, Cy
+      Ng: Eve, Fay
+
+    Table Window: 3 of 5 seats
+      Di
+      Gus
+      Hana
+
+    Changes: 2 guests moved, the fewest possible.
+      Eve: new, at Garden
+      Fay: new, at Garden
+      Di: from Garden to Window
+      Gus: from Garden to Window
+      Zed: gone, was at Garden
+      Abe: gone, was at Window
+
+    """)
+}
+
+test "guests move when their table is gone, or to make room for `at`" with scenarios {
+  wedding = """
+    table Garden: 4
+    table Window: 3
+    household Lee: Ann, Bob
+    household Ng: Eve, Fay
+    guests: Cy, Di, Gus
+    at Window: Eve
+    at Garden: Gus
+    apart: Cy, Ann
+    """
+  old_chart = """
+    Table Garden: 2 of 4 seats
+      Lee: Ann, Bob
+
+    Table Window: 3 of 3 seats
+      Cy
+      Di
+      Gus
+
+    Table Band: 2 of 2 seats
+      Ng: Eve, Fay
+    """
+  expect_kept(wedding, old_chart, 0, """
+    Table Garden: 4 of 4 seats
+      Lee: Ann, Bob
+      Di
+      Gus
+
+    Table Window: 3 of 3 seats
+      Ng: Eve, Fay
+      Cy
+
+    Changes: 4 guests moved, the fewest possible.
+      Eve: from Band to Window
+      Fay: from Band to Window
+      Di: from Window to Garden
+      Gus: from Window to Garden
+
+    """)
+}
+
+test "a household that the old chart split is brought together" with scenarios {
+  wedding = """
+    table Garden: 4
+    table Window: 4
+    household Lee: Ann, Bob, Cy
+    guests: Di, Eve
+    """
+  old_chart = """
+    Table Garden: 0 of 4 seats
+      Lee: Ann
+      Eve
+
+    Table Window: 4 of 4 seats
+      Lee: Bob, Cy
+      Di
+    """
+  expect_kept(wedding, old_chart, 0, """
+    Table Garden: 1 of 4 seats
+      Eve
+
+    Table Window: 4 of 4 seats
+      Lee: Ann, Bob, Cy
+      Di
+
+    Changes: 1 guest moved, the fewest possible.
+      Ann: from Garden to Window
+
+    """)
+}
+
+test "a conflict is named as it is without an old chart" with scenarios {
+  wedding = """
+    table Garden: 4
+    table Window: 3
+    household Lee: Ann, Bob
+    guests: Cy, Di
+    at Window: Cy
+    at Garden: Di
+    together: Bob, Cy
+    at Garden: Ann
+    """
+  old_chart = """
+    Table Garden: 3 of 4 seats
+      Lee: Ann, Bob
+      Di
+
+    Table Window: 1 of 3 seats
+      Cy
+    """
+  expect_kept(wedding, old_chart, 1, """
+    No seating is possible. Given the households and tables, these 3 requests can't all be met:
+
+      line 5: at Window: Cy
+      line 7: together: Bob, Cy
+      line 8: at Garden: Ann
+
+    Drop any one, and the rest of these can be met. Other conflicts may remain.
+
+    Bear in mind:
+      household Lee: Ann, Bob
+      table Window has 3 seats
+      table Garden has 4 seats
+
+    """)
+}

@@ -1,15 +1,19 @@
 // Words the solver's answer for the people who plan the wedding.
 import printf
+import ./changes { Change, count_moves }
 import ./conflict { Conflict }
+import ./reseating { Reseating }
 import ./solver { Answer }
 import ./wedding { Household, Table, Wedding, has_separate_households, memberships, works }
 
 pub fn report(wedding: Wedding, answer: Answer, time_limit: Duration) -> Text {
   proved require has_separate_households(wedding)
   proved require if answer is :seated(seating) { works(wedding, [], seating) }
+  proved require if answer is :reseated(found) { works(wedding, [], found.seating) }
 
   lines: List<Text> = match answer {
     :seated(seating) => chart(wedding, seating)
+    :reseated(found) => chart(wedding, found.seating) + change_lines(found)
     :impossible(conflict) if conflict.requests.is_empty() => lack_of_room(wedding)
     :impossible(conflict) => conflict_lines(conflict, time_limit) + background(wedding, conflict)
     :out_of_time => [
@@ -100,6 +104,26 @@ fn chart(wedding: Wedding, seating: [Size]) -> List<Text> {
   }
 
   lines
+}
+
+fn change_lines(found: Reseating) -> List<Text> {
+  moved = count_moves(found.changes).with_noun("guest", "guests")
+  verdict = if found.is_fewest {
+    ", the fewest possible."
+  } else {
+    ". Time ran out, so fewer may be possible."
+  }
+
+  heading: List<Text> = ["", "Changes: {moved} moved{verdict}"]
+  heading + found.changes.map(change_line)
+}
+
+fn change_line(change: Change) -> Text {
+  match change {
+    :moved(guest, from, to) => "  {guest}: from {from} to {to}"
+    :new(guest, at) => "  {guest}: new, at {at}"
+    :gone(guest, from) => "  {guest}: gone, was at {from}"
+  }
 }
 
 fn household_line(wedding: Wedding, household: Household) -> Text {

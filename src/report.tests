@@ -34,6 +34,22 @@ test "a chart goes table by table, and has the empty ones too" {
     """
 }
 
+test "changes that may not be the fewest say so" {
+  found = Reseating {
+    seating: [0, 1, 0, 0],
+    changes: [:moved("Cy", "2", "Garden"), :new("Di", "2")],
+    is_fewest: false,
+  }
+
+  expect shown(:reseated(found)) == shown(:seated(found.seating)) + """
+
+    Changes: 1 guest moved. Time ran out, so fewer may be possible.
+      Cy: from 2 to Garden
+      Di: new, at 2
+
+    """
+}
+
 test "a conflict names its lines, and the households and features behind them" {
   conflict = Conflict { requests: sample().requests[..2], is_trimmed: true }
   expect shown(:impossible(conflict)) == """

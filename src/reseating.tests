@@ -1,7 +1,6 @@
 import random
 import ./model { fewest_moves, is_good, moved_count, random_chart, random_requests, random_wedding }
 import ./solver { solve }
-import ./ticking { TickingClock }
 
 test "given time, the moves are as few as trying every seating can make them" (seed: u32) {
   var rng = random.new(seed)

@@ -7,6 +7,7 @@ import ./wedding_file
 fn expect_true(wedding: Wedding, requests: [Request], answer: Answer) {
   match answer {
     :seated(seating) => expect is_good(wedding, requests, seating)
+    :reseated(_) => panic("there was no old chart")
     :impossible(conflict) => {
       expect conflict.requests == requests.filter(request => conflict.requests.has(request))
       expect not has_seating(wedding, conflict.requests)
@@ -51,7 +52,7 @@ test "wherever time runs out, the answer is still true" {
       answer = solve(file.wedding, file.requests, Duration.from_ms(limit))
       expect_true(file.wedding, file.requests, answer)
       stages.push_unique(match answer {
-        :seated(_) => "seated"
+        :seated(_) | :reseated(_) => "seated"
         :impossible(conflict) => if conflict.is_trimmed { "trimmed" } else { "untrimmed" }
         :out_of_time => "out of time"
       })
