@@ -1,12 +1,12 @@
 // These tests run the real main on a simulated machine.
 import random
-import system { FakeEnv, FakeStdin, FakeStdout }
+import system { FakeDisk, FakeEnv, FakeStdin, FakeStdout }
 import server/scenarios { CommandResult, run_command, write_file }
 import ./conflict { Conflict }
-import ./model { has_seating, random_requests, random_wedding, with_odd_tables }
-import ./printout { expect_good_chart, expect_true_conflict }
+import ./model { has_seating, random_chart, random_requests, random_wedding, with_odd_tables }
+import ./printout { expect_good_changes, expect_good_chart, expect_true_conflict }
 import ./ticking { TickingClock }
-import ./typist { type_out, with_awkward_names }
+import ./typist { type_chart, type_out, with_awkward_names }
 
 const plan = """
   table Garden: 3, near exit
@@ -75,6 +75,31 @@ test "what's printed is true of the wedding that was typed" (seed: u32) with sce
   })
 }
 
+test "with an old chart, what's printed is true, and can be the next chart" (seed: u32)
+    with scenarios {
+  with_tool(() => {
+    var rng = random.new(seed)
+    for round in 0..6 {
+      var wedding = with_awkward_names(edit rng, random_wedding(edit rng))
+      if round >= 4 { wedding = with_odd_tables(edit rng, wedding) }
+      typed = type_out(edit rng, wedding, random_requests(edit rng, wedding))
+      old_chart = random_chart(edit rng, wedding)
+      write_file("wedding", typed.text)
+      result = run_command("wedding --keep -", input: type_chart(edit rng, wedding, old_chart))
+      if not has_seating(wedding, typed.requests) {
+        expect result == run_command("wedding")
+        continue
+      }
+
+      expect result.exit_code == 0 and result.stderr == ""
+      expect_good_changes(wedding, typed.requests, old_chart, result.stdout, is_fewest: true)
+      top = result.stdout.cut_text("\nChanges:").0
+      expect run_command("wedding --keep -", input: result.stdout)
+        == CommandResult { stdout: "{top}\nChanges: 0 guests moved, the fewest possible.\n" }
+    }
+  })
+}
+
 test "running out of time has its own exit codes" with scenarios {
   expect exit_for(:impossible(Conflict { requests: [], is_trimmed: false })).code == 4
   with_tool(() => {
@@ -84,9 +109,12 @@ test "running out of time has its own exit codes" with scenarios {
 }
 
 // A scene's clock stands still while main computes, so this calls it directly.
-fn run_against_the_clock(input: Str, limit: Duration) -> CommandResult {
+fn run_against_the_clock(input: Str, limit: Duration, arguments: [Text] = ["-"]) -> CommandResult {
+  var disk = FakeDisk.new()
+  disk.files["plan"] = copy plan.bytes
   with Clock = TickingClock(),
-      Env = FakeEnv { arguments: ["-", "--time-limit", "{limit}"], trusts_arguments: true },
+      Env = FakeEnv { arguments: arguments + ["--time-limit", "{limit}"], trusts_arguments: true },
+      Fs, Disk, FileInfo, FileControl = take disk,
       Stdin = FakeStdin(input),
       Stdout = FakeStdout() {
     exit_code = main()
@@ -114,6 +142,33 @@ test "as the time limit grows, the exit code goes from 3 to 4 to 1, and the word
 
   exit_codes.dedup()
   expect exit_codes == [3, 4, 1]
+}
+
+test "with an old chart, the exit code goes from 3 to 6 to 0, and the words agree" {
+  text = "Table Hall:\n  Ann, Bob, Di\nTable Garden:\n  Cy, Zed"
+  file = wedding_file.parse(plan)
+  old_chart = chart_file.parse(text, file.wedding) else panic("it has no tables")
+  var exit_codes = List<Int>()
+  for ms in 0..1000 {
+    result = run_against_the_clock(text, Duration.from_ms(ms), ["plan", "--keep", "-"])
+    exit_codes.push(result.exit_code)
+    if result.exit_code == 3 {
+      expect result.stdout.starts_with("The search ran out of time")
+    } else {
+      expect_good_changes(
+        file.wedding,
+        file.requests,
+        old_chart,
+        result.stdout,
+        result.exit_code == 0,
+      )
+    }
+
+    if result.exit_code == 0 { break }
+  }
+
+  exit_codes.dedup()
+  expect exit_codes == [3, 6, 0]
 }
 
 fn refusal(messages: Str) -> CommandResult { CommandResult { exit_code: 2, stderr: messages } }

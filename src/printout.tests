@@ -1,8 +1,13 @@
 // Reads what the command printed, as its user would, and judges that by trying every seating.
-import ./model { has_seating, is_good }
+import ./chart_file { OldChart }
+import ./model { fewest_moves, has_seating, is_good, moved_count }
 import ./wedding { Request, Table, Wedding }
 
 pub fn expect_good_chart(wedding: Wedding, requests: [Request], printed: Str) {
+  expect is_good(wedding, requests, seating_in(wedding, printed))
+}
+
+fn seating_in(wedding: Wedding, printed: Str) -> List<Size> {
   blocks = printed.split_text("\n\n").list()
   expect blocks.size == wedding.tables.size
   var table_of = Map<Text, Size>()
@@ -16,7 +21,44 @@ pub fn expect_good_chart(wedding: Wedding, requests: [Request], printed: Str) {
     }
   }
 
-  expect is_good(wedding, requests, wedding.guests.filter_map(name => table_of.get(name)))
+  wedding.guests.filter_map(name => table_of.get(name))
+}
+
+pub fn expect_good_changes(
+  wedding: Wedding,
+  requests: [Request],
+  chart: OldChart,
+  printed: Str,
+  is_fewest: Bool,
+) {
+  (top, changes) = printed.cut_text("\n\nChanges: ")
+  seating = seating_in(wedding, top)
+  expect is_good(wedding, requests, seating)
+  moved = moved_count(wedding, chart, seating)
+  if is_fewest { expect fewest_moves(wedding, requests, chart) == moved }
+
+  var expected = if moved == 1 { "1 guest moved" } else { "{moved} guests moved" }
+  expected.add(
+    if is_fewest {
+      ", the fewest possible.\n"
+    } else {
+      ". Time ran out, so fewer may be possible.\n"
+    }
+  )
+  for guest, name in wedding.guests {
+    table = wedding.tables[seating[guest]].name
+    if not chart.table_of.has(name) {
+      expected.add("  {name}: new, at {table}\n")
+    } else if chart.table_of[name] != table {
+      expected.add("  {name}: from {chart.table_of[name]} to {table}\n")
+    }
+  }
+
+  for name, table in chart.table_of {
+    if not wedding.guests.has(name) { expected.add("  {name}: gone, was at {table}\n") }
+  }
+
+  expect changes == expected
 }
 
 fn heading(table: Table, taken: Int) -> Text {

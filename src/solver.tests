@@ -1,5 +1,5 @@
 import random
-import ./model { has_seating, is_good, random_requests, random_wedding }
+import ./model { has_seating, is_good, random_chart, random_requests, random_wedding }
 import ./ticking { TickingClock }
 import ./wedding_file
 
@@ -82,5 +82,29 @@ test "the time limit stops the work promptly, and never changes a final answer" 
         break
       }
     }
+  }
+}
+
+test "with an old chart too, the limit stops the work promptly and changes no final answer" (
+  seed: u32,
+) {
+  var rng = random.new(seed)
+  wedding = random_wedding(edit rng)
+  requests = random_requests(edit rng, wedding)
+  chart = random_chart(edit rng, wedding)
+  unhurried = solve(wedding, requests, 1m, chart)
+  var limit = 0
+  loop {
+    with Clock = TickingClock() {
+      start = Clock.monotonic()
+      answer = solve(wedding, requests, Duration.from_ms(limit), chart)
+      expect Clock.monotonic() - start <= Duration.from_ms(limit + 6)
+      if is_final(answer) or (answer is :reseated(found) and found.is_fewest) {
+        expect answer == unhurried
+        break
+      }
+    }
+
+    limit += 1 + limit / 8
   }
 }

@@ -2,6 +2,7 @@
 // types with the program.
 import random
 import unicode
+import ./chart_file { OldChart }
 import ./wedding { Household, Request, Table, Wedding }
 
 // These are all different, but they look like each other, or like other parts of a line.
@@ -48,6 +49,40 @@ pub fn type_out(edit rng: random.Rng, wedding: Wedding, requests: [Request]) -> 
 
   text = typist.pick(["", "\u{FEFF}"]) + typist.lines.join(typist.pick(["\n", "\r\n"]))
   Typed { text: text + typist.pick(["", "\n"]), requests: typed }
+}
+
+// Types a chart as someone might who edits it by hand. Each table's guests have to be next to each
+// other in it. Only the names that the wedding has are respelled.
+pub fn type_chart(edit rng: random.Rng, wedding: Wedding, chart: OldChart) -> Text {
+  var typist = Typist { rng: random.new(rng.next()) }, lines: List<Text> = ["Table Unused:"]
+  var last: Text? = none
+  for guest, table in chart.table_of {
+    name = if wedding.guests.has(guest) { typist.respell(guest) } else { guest }
+    if last == table and rng.chance(0.5) {
+      lines[lines.size - 1].add("{typist.pick([", ", ","])}{name}")
+      continue
+    }
+
+    if last != table {
+      heading = if wedding.tables.any(each => each.name == table) {
+        typist.respell(table)
+      } else {
+        table
+      }
+
+      lines.push(
+        "{typist.pick(["", "\n"])}Table {heading}:{typist.pick(["", " 9 of 1 seat (a, b)"])}"
+      )
+      last = table
+    }
+
+    lines.push(
+      "{typist.pick(["  ", " ", "\t"])}{typist.pick(["", "Lee, Sr.: ", "Changes:"])}{name}"
+    )
+  }
+
+  lines.join(typist.pick(["\n", "\r\n"]))
+    + typist.pick(["", "\n", "\nChanges: 1\n  Ann: new, at 1"])
 }
 
 type Typist { rng: random.Rng, lines: List<Text> = [], features: Set<Text> = Set() }
