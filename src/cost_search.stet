@@ -1,71 +1,102 @@
-// Searches for a plan that costs no more than a limit. It only decides who stays at an old table.
-// That settles the cost, and leaves the ordinary search to seat the rest.
+// Searches for a plan that costs no more than a limit. It only decides who stays at home. That
+// settles the cost, and leaves the ordinary search to seat the rest.
 import ./auction { per_move }
 import ./budget { Budget }
 import ./costs { Costs, costs_more_than }
 import ./guide { Guide }
+import ./homes { Homes, opening_prices }
+import ./pricing
 import ./puzzle { Puzzle }
 import ./search { Outcome, search }
 
-// A plan that it finds isn't proved right, or within the limit, so the caller has to check it.
+// Tuning starts from `prices`. A plan that it finds isn't proved right, or within the limit, so the
+// caller has to check it.
 pub fn search_within(
   puzzle: Puzzle,
   costs: Costs,
   limit: Int,
+  prices: [Int],
   edit guide: Guide,
   edit budget: Budget,
 ) -> Outcome {
   claim if result is :impossible { costs_more_than(puzzle, costs, limit) }
 
   if not budget.spend_step() { return :undecided }
-  if auction.hold(puzzle, costs, cheapest_prices(puzzle, costs)).bound > limit * per_move {
-    return :impossible
+  found_homes = homes.find(puzzle, costs)
+  if found_homes.all(home => home is none) {
+    if auction.hold(puzzle, costs, opening_prices(puzzle, costs)).bound > limit * per_move {
+      return :impossible
+    }
+
+    return search(puzzle, edit guide, edit budget)
   }
 
-  (party, table) = next_stay(puzzle, costs) else return search(puzzle, edit guide, edit budget)
-  rest = puzzle.after_seating(party, table)
-  match search_within(rest, costs, limit - costs[party][table], edit guide, edit budget) {
-    :found(plan) => return :found(with_seat(plan, party, table))
-    :undecided => return :undecided
-    :impossible => {}
+  tuned = pricing.tune(puzzle, costs, found_homes, limit, prices, edit budget)
+  if tuned.bound > limit * per_move { return :impossible }
+  if fill_gaps(puzzle, found_homes, edit guide, budget.deadline) is some(plan)
+      and cost_of(puzzle, costs, plan) <= limit {
+    return :found(plan)
   }
 
-  var without = copy puzzle
-  without.forbid(party, table)
-  search_within(without, costs, limit, edit guide, edit budget)
+  // Few parties have to leave home, so trying that first soon gets to a plan.
+  (party, home) = most_restless(found_homes, tuned.unrest)
+  var after_leaving = copy puzzle
+  after_leaving.forbid(party, home)
+  outcome = search_within(after_leaving, costs, limit, tuned.prices, edit guide, edit budget)
+  if outcome is not :impossible { return outcome }
+
+  (rest, left) = (puzzle.after_seating(party, home), limit - costs[party][home])
+  match search_within(rest, costs, left, tuned.prices, edit guide, edit budget) {
+    :found(others) => {
+      var plan = others
+      plan[party] = home
+      :found(plan)
+    }
+    :undecided => :undecided
+    :impossible => :impossible
+  }
 }
 
-fn with_seat(take plan: List<Size>, party: Size, table: Size) -> List<Size> {
-  plan[party] = table
+// Seats each party at home if it still can, and looks briefly for a way to fit the others in.
+fn fill_gaps(
+  puzzle: Puzzle,
+  homes: Homes,
+  edit guide: Guide,
+  deadline: MonotonicTime,
+) -> List<Size>? {
+  var rest = copy puzzle
+  for party, home in homes {
+    if home is some(table) and rest.can_sit(party, table) {
+      rest = rest.after_seating(party, table)
+    }
+  }
+
+  var budget = Budget { steps: 4 * rest.sizes.count(size => size > 0) + 1, deadline }
+  :found(others) = search(rest, edit guide, edit budget) else return none
+  var plan = others
+  for party, home in homes {
+    if home is some(table) and not rest.is_waiting(party) { plan[party] = table }
+  }
+
   plan
 }
 
-// What a party would cost at each table where it can sit.
-fn open_costs(puzzle: Puzzle, costs: Costs, party: Size) -> List<(Size, Size)> {
-  var open = List<(Size, Size)>()
-  for table, cost in costs[party] {
-    if puzzle.can_sit(party, table) { open.push((cost, table)) }
+fn cost_of(puzzle: Puzzle, costs: Costs, plan: [Size]) -> Int {
+  var total = 0
+  for party, table in plan {
+    if puzzle.is_waiting(party) { total += costs[party][table] }
   }
 
-  open
+  total
 }
 
-// At these prices, the bound is what it would cost if each party had its cheapest table.
-fn cheapest_prices(puzzle: Puzzle, costs: Costs) -> List<Int> {
-  List.filled_by(
-    costs.size,
-    party => (open_costs(puzzle, costs, party).min() else (0, 0)).0 * per_move,
-  )
-}
-
-// Returns a party whose table still matters to the cost, and its cheapest table.
-fn next_stay(puzzle: Puzzle, costs: Costs) -> (Size, Size)? {
-  for party in 0..costs.size {
-    if not puzzle.is_waiting(party) { continue }
-    open = open_costs(puzzle, costs, party)
-    (least, table) = open.min() else continue
-    if open.any(each => each.0 > least) { return (party, table) }
+fn most_restless(homes: Homes, unrest: [F64]) -> (Size, Size) {
+  var best: (Size, Size)? = none, most = -1.0
+  for party, home in homes {
+    if home is some(table) and unrest[party] > most {
+      (best, most) = ((party, table), unrest[party])
+    }
   }
 
-  none
+  best else panic("no party has a home")
 }

@@ -5,6 +5,7 @@ import ./chart_file { OldChart }
 import ./cost_search { search_within }
 import ./costs { to_costs }
 import ./guide { Guide }
+import ./homes { opening_prices }
 import ./parties { Parties }
 import ./reduction { to_puzzle }
 import ./search { Outcome }
@@ -26,7 +27,8 @@ pub spec fn is_reseating(
     }
 }
 
-// Each round halves its way to the lowest limit on moves that it has the steps to meet.
+// Each round looks for the lowest limit on moves that it has the steps to meet. It works up from
+// the floor, since a tight limit rules out the most, and then halves what's left.
 pub fn improve(
   wedding: Wedding,
   requests: [Request],
@@ -42,7 +44,7 @@ pub fn improve(
   var floor = 0, round = 0
   var low = 0  // This round has tried the limits below this.
   while floor < best_moves and not budget.has_passed(deadline) {
-    limit = (low + best_moves - 1) / 2
+    limit = min(low + low / 2, (low + best_moves - 1) / 2)
     match attempt_within(wedding, requests, chart, limit, round, deadline) {
       :found(seating) => {
         best = seating
@@ -63,7 +65,7 @@ pub fn improve(
   }
 }
 
-const steps_per_party = 4
+const steps_per_party = 16
 
 // Looks for a seating that moves at most `limit` guests. Rounds are as they are for `attempt`.
 fn attempt_within(
@@ -82,7 +84,14 @@ fn attempt_within(
   costs = to_costs(wedding, chart, parties)
   steps = (steps_per_party * puzzle.sizes.size + 1) << round
   var guide = Guide(puzzle, round, deadline), budget = Budget { steps, deadline }
-  match search_within(puzzle, costs, limit, edit guide, edit budget) {
+  match search_within(
+    puzzle,
+    costs,
+    limit,
+    opening_prices(puzzle, costs),
+    edit guide,
+    edit budget,
+  ) {
     :found(plan) => {
       seating = parties.seating(plan)
       if not wedding.accepts(requests, seating) { panic("the seating that was found doesn't work") }

@@ -3,7 +3,9 @@
 import itertools
 import os
 import random
+import re
 import subprocess
+import tempfile
 import time
 
 FEATURES = ["near exit", "wheelchair space", "quiet"]
@@ -14,8 +16,9 @@ class Wedding:
         self.tables = {}  # name: (seats, features)
         self.households = []  # lists of guests, where one alone goes on a `guests:` line
         self.requests = []  # lines
+        self.hidden = {}  # guest: table, in a seating that worked when the wedding was made
 
-    def run(self, requests, limit="5m"):
+    def run(self, requests, limit="5m", options=()):
         lines = list(requests)
         for name, (seats, features) in self.tables.items():
             lines.append(f"table {name}: " + ", ".join([str(seats)] + features))
@@ -27,14 +30,17 @@ class Wedding:
                 singles += members
         for at in range(0, len(singles), 7):
             lines.append("guests: " + ", ".join(singles[at : at + 7]))
-        command = [os.environ["PROGRAM"], "-", "--time-limit", limit]
+        command = [os.environ["PROGRAM"], "-", "--time-limit", limit, *options]
         return subprocess.run(command, input="\n".join(lines), capture_output=True, text=True)
 
     def expect_chart(self, requests):
         result = self.run(requests)
         assert result.returncode == 0, result
+        self.judge_chart(requests, result.stdout)
+
+    def judge_chart(self, requests, printed):
         table_of = {}
-        for block in result.stdout.split("\n\n"):
+        for block in printed.split("\n\n"):
             heading, *rows = block.splitlines()
             table = heading.removeprefix("Table ").split(":")[0]
             guests = [guest for row in rows for guest in row.strip().split(": ")[-1].split(", ")]
@@ -55,9 +61,35 @@ class Wedding:
                 assert len(set(tables)) == 1, request
             elif kind == "apart":
                 assert len(set(tables)) == len(tables), request
+            elif kind.startswith("at "):
+                assert set(tables) == {kind.removeprefix("at ")}, request
             else:
                 feature = kind.removeprefix("needs ")
                 assert all(feature in self.tables[table][1] for table in tables), request
+        return table_of
+
+    def run_keeping(self, old, limit):
+        with tempfile.NamedTemporaryFile("w", dir=".") as chart:
+            for table in dict.fromkeys(old.values()):
+                chart.write(f"Table {table}:\n")
+                chart.writelines(f"  {guest}\n" for guest in old if old[guest] == table)
+            chart.flush()
+            return self.run(self.requests, limit, ["--keep", chart.name])
+
+    def expect_changes(self, old, limit):
+        """Returns the exit code, and how many guests moved."""
+        result = self.run_keeping(old, limit)
+        assert result.returncode in (0, 6), result
+        chart, changes = result.stdout.split("\n\nChanges: ")
+        new = self.judge_chart(self.requests, chart)
+        moved = [f"  {g}: from {old[g]} to {new[g]}" for g in new if old.get(g, new[g]) != new[g]]
+        added = [f"  {g}: new, at {new[g]}" for g in new if g not in old]
+        gone = [f"  {g}: gone, was at {old[g]}" for g in old if g not in new]
+        heading, *lines = changes.splitlines()
+        assert sorted(lines) == sorted(moved + added + gone), changes
+        assert heading.startswith(f"{len(moved):,} guest"), heading
+        assert heading.endswith("the fewest possible.") == (result.returncode == 0), heading
+        return result.returncode, len(moved)
 
     def named_requests(self, requests, printed):
         conflict = []
@@ -78,7 +110,7 @@ class Wedding:
         return conflict
 
 
-def full_wedding(guest_count):
+def full_wedding(guest_count, sizes=(1, 2, 2, 2, 3, 4)):
     """Has no spare seat, and only requests that one hidden seating honors."""
     rng, wedding, placed = random.Random(guest_count), Wedding(), []
     ids = itertools.count()
@@ -87,9 +119,10 @@ def full_wedding(guest_count):
         features = [feature for feature in FEATURES if rng.random() < 0.3]
         wedding.tables[table] = (free, features)
         while free:
-            members = [f"G{next(ids)}" for _ in range(min(free, rng.choice([1, 2, 2, 2, 3, 4])))]
+            members = [f"G{next(ids)}" for _ in range(min(free, rng.choice(sizes)))]
             free -= len(members)
             wedding.households.append(members)
+            wedding.hidden.update(dict.fromkeys(members, table))
             placed.append((members[0], table))
             if features and rng.random() < 0.3:
                 wedding.requests.append(f"needs {rng.choice(features)}: {members[0]}")
@@ -101,6 +134,37 @@ def full_wedding(guest_count):
     rng.shuffle(wedding.households)
     rng.shuffle(wedding.requests)
     return wedding
+
+
+def change_late(wedding, count):
+    """Makes some ordinary changes, each to households that no request names yet."""
+    rng, old = random.Random(count), wedding.hidden
+    named = set(re.findall(r"G\d+", " ".join(wedding.requests)))
+    free = [members for members in wedding.households if members[0] not in named]
+
+    def take(is_wanted):
+        members = rng.choice([members for members in free if is_wanted(members)])
+        free.remove(members)
+        return members
+
+    kinds = ["apart", "together", "at", "couple"]
+    for number in range(count):
+        kind = kinds[(len(old) // 2 + number) % len(kinds)]
+        first = take(lambda members: 1 < len(members) < 5)
+        table = old[first[0]]
+        if kind == "apart":
+            neighbor = next(guest for guest in old if old[guest] == table and guest not in first)
+            wedding.requests.append(f"apart: {first[0]}, {neighbor}")
+            continue
+        second = take(lambda members: 1 < len(members) < 5 and old[members[0]] != table)
+        if kind == "together":
+            wedding.requests.append(f"together: {first[0]}, {second[0]}")
+        elif kind == "at":
+            wedding.requests.append(f"at {old[second[0]]}: {first[0]}")
+        else:  # The seats that come free for the new couple are at two tables.
+            first.pop()
+            second.pop()
+            wedding.households.append([f"New{number}", f"Partner{number}"])
 
 
 def hard_wedding():
@@ -163,3 +227,11 @@ requests = ["apart: " + ", ".join(rng.sample(guests, 250)) for _ in range(120)]
 start = time.monotonic()
 assert wedding.run(requests, limit="1s").returncode == 3
 assert 1 <= time.monotonic() - start < 10
+
+# Three late changes to a wedding with no spare seat are settled quickly, and move few guests.
+for sizes in [(1, 2, 2, 2, 3, 4), (2, 2, 2, 2, 2, 2, 3, 4), (2, 3, 3, 4, 4, 5)]:
+    for size in range(150, 301, 15):
+        wedding = full_wedding(size, sizes)
+        change_late(wedding, 3)
+        code, moved = wedding.expect_changes(wedding.hidden, limit="5s")
+        assert code == 0 and 0 < moved < 30, (sizes, size, code, moved)

@@ -1,0 +1,96 @@
+// Looks for the prices that give an auction its highest bound, by the volume algorithm: a party's
+// price goes up while no table has been picking it, and down while several have. Poor prices only
+// cost time, so all that's proved here is that the bound is an auction's.
+import ./auction { Auction, per_move }
+import ./budget { Budget }
+import ./costs { Costs, costs_more_than }
+import ./homes { Homes }
+import ./puzzle { Puzzle }
+
+// The numbers in this file were chosen by timing weddings like those in test/large.py.
+const patience = 30  // How many auctions may go by without a real rise.
+const real_rise = per_move / 16
+const recency = 0.03  // The latest auction's share of an average.
+
+// A table can usually swap a party for another of its size, so their prices have to move together.
+const pull_of_size = 2.0
+
+// `unrest` is by party: how often its home passed it over, or picked a rival of it too.
+pub data Pricing { bound: Int, prices: List<Int>, unrest: List<F64> }
+
+// Stops once the bound is over the limit, or has stopped rising.
+pub fn tune(
+  puzzle: Puzzle,
+  costs: Costs,
+  homes: Homes,
+  limit: Int,
+  start: [Int],
+  edit budget: Budget,
+) -> Pricing {
+  claim if result.bound > limit * per_move { costs_more_than(puzzle, costs, limit) }
+
+  first = auction.hold(puzzle, costs, start)
+  var best = Pricing { bound: first.bound, prices: start, unrest: unrest_in(puzzle, homes, first) }
+  var neglect = neglect_in(puzzle, first), pace = 0.3, idle = 0, milestone = first.bound
+  while best.bound <= limit * per_move and idle < patience and budget.spend_step() {
+    aim = min((limit + 1) * per_move - best.bound, 2 * per_move)
+    prices = adjusted(puzzle, best.prices, neglect, pace * F64(aim)) else break
+    held = auction.hold(puzzle, costs, prices)
+    blend(edit neglect, neglect_in(puzzle, held))
+    blend(edit best.unrest, unrest_in(puzzle, homes, held))
+    if held.bound > best.bound {
+      (best.bound, best.prices) = (held.bound, prices)
+      pace = min(pace * 1.3, 2.0)
+    } else {
+      pace *= 0.93
+    }
+
+    idle += 1
+    if best.bound > milestone + real_rise { (idle, milestone) = (0, best.bound) }
+  }
+
+  best
+}
+
+// By waiting party, 1 minus the number of tables that picked it.
+fn neglect_in(puzzle: Puzzle, held: Auction) -> List<F64> {
+  var neglect = puzzle.sizes.map(size => if size > 0 { 1.0 } else { 0.0 })
+  for pick in held.picks {
+    for party in pick { neglect[party] -= 1.0 }
+  }
+
+  neglect
+}
+
+fn unrest_in(puzzle: Puzzle, homes: Homes, held: Auction) -> List<F64> {
+  List.filled_by(homes.size, party => {
+    home = homes[party] else return 0.0
+    pick = held.picks[home]
+    has_rival = puzzle.rivals[party].any(rival => pick.has(rival))
+    if has_rival or not pick.has(party) { 1.0 } else { 0.0 }
+  })
+}
+
+fn blend(edit averages: [F64], latest: [F64]) {
+  for at, edit average in averages { average += recency * (latest[at] - average) }
+}
+
+// Returns prices that should raise the bound by about `rise`, or none if each party is already
+// picked about once.
+fn adjusted(puzzle: Puzzle, prices: [Int], neglect: [F64], rise: F64) -> List<Int>? {
+  var by_size = List.filled((puzzle.sizes.max() else 0) + 1, 0.0)
+  for party, size in puzzle.sizes { by_size[size] += neglect[party] }
+
+  var pushes = List<F64>(), slope = 0.0
+  for party, size in puzzle.sizes {
+    push = neglect[party] + pull_of_size * by_size[size]
+    pushes.push(push)
+    slope += push * neglect[party]
+  }
+
+  if slope < 0.001 { return none }
+  List.filled_by(prices.size, party => {
+    step = (pushes[party] * rise / slope).round().to_int() else panic("a step is too large")
+    prices[party] + step
+  })
+}
