@@ -7,7 +7,7 @@ import ./guide { Guide }
 import ./homes { Homes, opening_prices }
 import ./pricing
 import ./puzzle { Puzzle }
-import ./search { Outcome, search }
+import ./search { Outcome, find_shortage, search }
 
 // Tuning starts from `prices`. A plan that it finds isn't proved right, or within the limit, so the
 // caller has to check it.
@@ -22,6 +22,7 @@ pub fn search_within(
   claim if result is :impossible { costs_more_than(puzzle, costs, limit) }
 
   if not budget.spend_step() { return :undecided }
+  if find_shortage(puzzle, guide.cliques) is not none { return :impossible }
   found_homes = homes.find(puzzle, costs)
   if found_homes.all(home => home is none) {
     if auction.hold(puzzle, costs, opening_prices(puzzle, costs)).bound > limit * per_move {

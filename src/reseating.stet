@@ -65,9 +65,28 @@ pub fn improve(
   }
 }
 
-const steps_per_party = 16
+// Looks for any seating, starting from the old chart. It seldom moves many guests, and a wedding
+// that's hard to seat afresh may be easy to repair. Its effort grows more slowly than `attempt`'s,
+// so that it hardly delays a proof that there's no seating.
+pub fn repair(
+  wedding: Wedding,
+  requests: [Request],
+  chart: OldChart,
+  round: Int,
+  deadline: MonotonicTime,
+) -> List<Size>? {
+  claim if result is some(seating) { works(wedding, requests, seating) }
 
-// Looks for a seating that moves at most `limit` guests. Rounds are as they are for `attempt`.
+  if round % 2 == 1 { return none }
+  outcome = attempt_within(wedding, requests, chart, wedding.guests.size, round / 2, deadline)
+  if outcome is :found(seating) { seating } else { none }
+}
+
+// A step is about one auction. This is enough for a few changes, however large the wedding is.
+const first_steps = 2000
+
+// Looks for a seating that moves at most `limit` guests. Each round has twice the steps of the one
+// before.
 fn attempt_within(
   wedding: Wedding,
   requests: [Request],
@@ -82,7 +101,7 @@ fn attempt_within(
   parties = Parties(wedding, requests)
   puzzle = to_puzzle(wedding, requests, parties)
   costs = to_costs(wedding, chart, parties)
-  steps = (steps_per_party * puzzle.sizes.size + 1) << round
+  steps = first_steps << round
   var guide = Guide(puzzle, round, deadline), budget = Budget { steps, deadline }
   match search_within(
     puzzle,

@@ -51,7 +51,7 @@ pub fn search(take puzzle: Puzzle, edit guide: Guide, edit budget: Budget) -> Ou
 }
 
 // Returns some parties that are too many for their tables.
-fn find_shortage(puzzle: Puzzle, cliques: [List<Size>]) -> List<Bool>? {
+pub fn find_shortage(puzzle: Puzzle, cliques: [List<Size>]) -> List<Bool>? {
   claim if result is not none { is_unsolvable(puzzle) }
 
   for block in 1..=(puzzle.sizes.max() else 0) {

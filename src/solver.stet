@@ -3,7 +3,7 @@ import ./attempt { attempt }
 import ./budget
 import ./chart_file { OldChart }
 import ./conflict { Conflict, is_conflict, trim }
-import ./reseating { Reseating, improve, is_reseating }
+import ./reseating { Reseating, improve, is_reseating, repair }
 import ./wedding { Request, Wedding, is_workable, works }
 
 pub type Answer = seated(List<Size>) | reseated(Reseating) | impossible(Conflict) | out_of_time
@@ -38,6 +38,15 @@ pub fn solve(
   deadline = Clock.monotonic() + time_limit
   var round = 0
   while not budget.has_passed(deadline) {
+    if kept is some(chart) {
+      if repair(wedding, requests, chart, round, deadline) is some(seating) {
+        return :reseated(improve(wedding, requests, chart, seating, deadline))
+      }
+
+      if budget.has_passed(deadline) { break }
+    }
+
+    // Only this finds conflicts, so they're the same with an old chart as without one.
     match attempt(wedding, requests, round, deadline) {
       :found(seating) => {
         chart = kept else return :seated(seating)

@@ -108,3 +108,32 @@ test "with an old chart too, the limit stops the work promptly and changes no fi
     limit += 1 + limit / 8
   }
 }
+
+test "when time runs out after a small change, most guests are still in place" {
+  // Twenty full tables of five couples each, and two of the couples fall out.
+  var text = "apart: A0, A20\n", table_of = Map<Text, Text>()
+  for table in 0..20 { text.add("table {table}: 10\n") }
+  for at in 0..100 {
+    text.add("household {at}: A{at}, B{at}\n")
+    for guest in ["A{at}", "B{at}"] { table_of[guest] = "{(at * 7) % 20}" }
+  }
+
+  file = wedding_file.parse(text)
+  var limit = 1
+  loop {
+    with Clock = TickingClock() {
+      answer = solve(file.wedding, file.requests, Duration.from_ms(limit), OldChart { table_of })
+      if answer is :reseated(found) {
+        expect found.changes.size <= 8
+        if found.is_fewest {
+          expect found.changes.size == 4
+          break
+        }
+      } else {
+        expect answer == :out_of_time
+      }
+    }
+
+    limit += 1 + limit / 4
+  }
+}

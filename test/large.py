@@ -235,3 +235,31 @@ for sizes in [(1, 2, 2, 2, 3, 4), (2, 2, 2, 2, 2, 2, 3, 4), (2, 3, 3, 4, 4, 5)]:
         change_late(wedding, 3)
         code, moved = wedding.expect_changes(wedding.hidden, limit="5s")
         assert code == 0 and 0 < moved < 30, (sizes, size, code, moved)
+
+# A much larger wedding may run out of time, but not with the room reshuffled.
+wedding = full_wedding(2000)
+del wedding.requests[500:]
+change_late(wedding, 3)
+assert wedding.expect_changes(wedding.hidden, limit="10s")[1] < 60
+
+# Late requests that conflict get the same answer as they do with no old chart.
+wedding = full_wedding(300)
+wedding.requests += ["at T0: G0", "at T0: G150", "apart: G0, G150"]
+result = wedding.run_keeping(wedding.hidden, limit="5m")
+assert (result.returncode, result.stdout) == (1, wedding.run(wedding.requests).stdout), result
+
+# The 95 guests who are hard to seat stay at 7 tables, unless a new household takes one of them. It
+# only has another if a household of 100 moves, and it's too hard to prove that it has to.
+wedding = hard_wedding()
+wedding.tables = {f"T{at}": (95, ["ramp"]) for at in range(7)}
+wedding.tables.update({"Hall": (100, ["ramp"]), "Loft": (100, [])})
+colors = [0, 1]
+while len(colors) < 95:
+    colors += colors + [max(colors) + 1]
+old = {f"G{at}": f"T{color}" for at, color in enumerate(colors)}
+wedding.households += [[f"Old{at}" for at in range(100)], [f"New{at}" for at in range(95)]]
+old.update(dict.fromkeys(wedding.households[-2], "Hall"))
+wedding.requests += [f"needs ramp: {members[0]}" for members in wedding.households if members[0] != "Old0"]
+start = time.monotonic()
+assert wedding.expect_changes(old, limit="2s")[0] == 6
+assert 2 <= time.monotonic() - start < 10
