@@ -23,31 +23,65 @@ pub fn hold(puzzle: Puzzle, costs: Costs, prices: [Int]) -> Auction {
   }
 
   for table in 0..puzzle.room.size {
-    (gain, parties) = best_pick(puzzle, costs, prices, table)
-    bound -= gain
-    picks.push(parties)
+    pick = peaceful_pick(puzzle, table, bids_for(puzzle, costs, prices, table), most_clashes, 0)
+    bound -= pick.gain
+    picks.push(pick.parties)
   }
 
   Auction { bound, picks }
 }
 
-// A pick is kept as its last party, and the place in a list of the pick that this was added to.
-type Link { party: Size, rest: Size? }
+data Bid { party: Size, size: Size, gain: Int }
+data Pick { gain: Int, parties: List<Size> }
 
-// Solves one table's knapsack problem. It ignores that the parties may be each other's rivals.
-fn best_pick(puzzle: Puzzle, costs: Costs, prices: [Int], table: Size) -> (Int, List<Size>) {
-  // These two have the best pick so far for each number of seats.
-  room = puzzle.room[table]
-  var gains = List.filled(room + 1, 0), heads = List<Size?>.filled(room + 1, none)
-  var links = List<Link>()
+// The parties that could sit at the table, and that it would gain from.
+fn bids_for(puzzle: Puzzle, costs: Costs, prices: [Int], table: Size) -> List<Bid> {
+  var bids = List<Bid>()
   for party, size in puzzle.sizes {
     if size == 0 or not puzzle.can_sit(party, table) { continue }
     gain = prices[party] - costs[party][table] * per_move
-    if gain <= 0 { continue }
-    for seats in reverse size..room + 1 {
-      if gains[seats - size] + gain > gains[seats] {
-        gains[seats] = gains[seats - size] + gain
-        links.push(Link { party, rest: heads[seats - size] })
+    if gain > 0 { bids.push(Bid { party, size, gain }) }
+  }
+
+  bids
+}
+
+// Each clash doubles the work. One that's left in a pick only makes the bound lower.
+const most_clashes = 4
+
+// If the best pick has a party and its rival, the table has to do without one or the other. A pick
+// that gains no more than `to_beat` is of no use, so its clashes are left in.
+fn peaceful_pick(puzzle: Puzzle, table: Size, bids: [Bid], clashes: Int, to_beat: Int) -> Pick {
+  pick = best_pick(bids, puzzle.room[table])
+  if clashes <= 0 or pick.gain <= to_beat { return pick }
+  party = first_to_clash(puzzle, bids, pick.parties) else return pick
+  friends = bids.filter(bid => not puzzle.rivals[party].has(bid.party))
+  with_party = peaceful_pick(puzzle, table, friends, clashes - 1, to_beat)
+  others = bids.filter(bid => bid.party != party)
+  without = peaceful_pick(puzzle, table, others, clashes - 1, max(to_beat, with_party.gain))
+  if with_party.gain >= without.gain { with_party } else { without }
+}
+
+// Of the picked parties that have a picked rival, returns the one that gains the table most.
+fn first_to_clash(puzzle: Puzzle, bids: [Bid], picked: [Size]) -> Size? {
+  clashing = picked.filter(party => puzzle.rivals[party].any(rival => picked.has(rival)))
+  if clashing.is_empty() { return none }
+  bids.filter(bid => clashing.has(bid.party)).max_by(bid => bid.gain)?.party
+}
+
+// A pick is kept as its last party, and the place in a list of the pick that this was added to.
+type Link { party: Size, rest: Size? }
+
+// Solves the knapsack problem, ignoring that the parties may be each other's rivals.
+fn best_pick(bids: [Bid], room: Size) -> Pick {
+  // These two have the best pick so far for each number of seats.
+  var gains = List.filled(room + 1, 0), heads = List<Size?>.filled(room + 1, none)
+  var links = List<Link>()
+  for bid in bids {
+    for seats in reverse bid.size..room + 1 {
+      if gains[seats - bid.size] + bid.gain > gains[seats] {
+        gains[seats] = gains[seats - bid.size] + bid.gain
+        links.push(Link { party: bid.party, rest: heads[seats - bid.size] })
         heads[seats] = links.size - 1
       }
     }
@@ -59,5 +93,5 @@ fn best_pick(puzzle: Puzzle, costs: Costs, prices: [Int], table: Size) -> (Int, 
     next = links[at].rest
   }
 
-  (gains[room], parties)
+  Pick { gain: gains[room], parties }
 }

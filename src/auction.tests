@@ -18,3 +18,9 @@ test "a party that has a table plays no part" {
   puzzle = Puzzle([1, 1], [1, 1], [[], []]).after_seating(0, 0)
   expect hold(puzzle, [[0, 1], [0, 1]], [9 * per_move, per_move]).bound == per_move
 }
+
+test "a table that has rivals has to lose the cheaper side" {
+  puzzle = Puzzle([3, 1, 1], [9, 9], [[1, 2], [0], [0]])
+  expect hold(puzzle, [[0, 3], [0, 1], [0, 1]], [3 * per_move, per_move, per_move])
+    == Auction { bound: 2 * per_move, picks: [[0], []] }
+}
