@@ -40,7 +40,7 @@ pub fn search_within(
   }
 
   // Few parties have to leave home, so trying that first soon gets to a plan.
-  (party, home) = most_restless(found_homes, tuned.unrest)
+  (party, home) = guide.next_to_leave(found_homes, tuned.unrest)
   var after_leaving = copy puzzle
   after_leaving.forbid(party, home)
   outcome = search_within(after_leaving, costs, limit, tuned.prices, edit guide, edit budget)
@@ -89,15 +89,4 @@ fn cost_of(puzzle: Puzzle, costs: Costs, plan: [Size]) -> Int {
   }
 
   total
-}
-
-fn most_restless(homes: Homes, unrest: [F64]) -> (Size, Size) {
-  var best: (Size, Size)? = none, most = -1.0
-  for party, home in homes {
-    if home is some(table) and unrest[party] > most {
-      (best, most) = ((party, table), unrest[party])
-    }
-  }
-
-  best else panic("no party has a home")
 }

@@ -62,3 +62,16 @@ pub fn Guide.next_table(edit self, puzzle: Puzzle, party: Size) -> Size? {
 
   best
 }
+
+// Returns one of the most restless parties that have a home, and that home. Chance plays a part, so
+// that each round makes different choices.
+pub fn Guide.next_to_leave(edit self, homes: [Size?], unrest: [F64]) -> (Size, Size) {
+  var best: (Size, Size)? = none, best_score = -1.0
+  for party, home in homes {
+    table = home else continue
+    score = unrest[party] * (1.0 + @rng.float() / 2.0)
+    if score > best_score { (best, best_score) = ((party, table), score) }
+  }
+
+  best else panic("no party has a home")
+}

@@ -10,7 +10,11 @@ import ./puzzle { Puzzle }
 // The numbers in this file were chosen by timing weddings like those in test/large.py.
 const patience = 30  // How many auctions may go by without a real rise.
 const real_rise = per_move / 16
-const recency = 0.03  // The latest auction's share of an average.
+
+// An auction's share of an average falls from the first of these to the second. If it were small
+// from the start, tuning would give up before the average had turned.
+const first_share = 1.0 / 7.0
+const least_share = 0.03
 
 // A table can usually swap a party for another of its size, so their prices have to move together.
 const pull_of_size = 2.0
@@ -32,12 +36,14 @@ pub fn tune(
   first = auction.hold(puzzle, costs, start)
   var best = Pricing { bound: first.bound, prices: start, unrest: unrest_in(puzzle, homes, first) }
   var neglect = neglect_in(puzzle, first), pace = 0.3, idle = 0, milestone = first.bound
+  var share = first_share
   while best.bound <= limit * per_move and idle < patience and budget.spend_step() {
     aim = min((limit + 1) * per_move - best.bound, 2 * per_move)
     prices = adjusted(puzzle, best.prices, neglect, pace * F64(aim)) else break
     held = auction.hold(puzzle, costs, prices)
-    blend(edit neglect, neglect_in(puzzle, held))
-    blend(edit best.unrest, unrest_in(puzzle, homes, held))
+    blend(edit neglect, neglect_in(puzzle, held), share)
+    blend(edit best.unrest, unrest_in(puzzle, homes, held), share)
+    share = max(share / (1.0 + share), least_share)
     if held.bound > best.bound {
       (best.bound, best.prices) = (held.bound, prices)
       pace = min(pace * 1.3, 2.0)
@@ -71,8 +77,8 @@ fn unrest_in(puzzle: Puzzle, homes: Homes, held: Auction) -> List<F64> {
   })
 }
 
-fn blend(edit averages: [F64], latest: [F64]) {
-  for at, edit average in averages { average += recency * (latest[at] - average) }
+fn blend(edit averages: [F64], latest: [F64], share: F64) {
+  for at, edit average in averages { average += share * (latest[at] - average) }
 }
 
 // Returns prices that should raise the bound by about `rise`, or none if each party is already
