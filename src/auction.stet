@@ -3,8 +3,8 @@
 // Each party offers a price for a seat. Each table, ignoring the others, picks the parties that fit
 // and that gain it most: their prices, less what they cost there. No solution gains the tables more
 // than that, so none costs less than the prices minus those gains. Any prices give a true bound.
-import ./costs { Costs, costs_more_than }
-import ./puzzle { Puzzle }
+import ./costs { Costs, cost_at, costs_more_than, party_cost, plan_cost }
+import ./puzzle { Puzzle, load, only_sits_where_it_can, share, solves }
 
 // Prices and bounds are in these fractions of a move.
 pub const per_move = 4096
@@ -13,19 +13,42 @@ pub const per_move = 4096
 pub data Auction { bound: Int, picks: List<List<Size>> }
 
 pub fn hold(puzzle: Puzzle, costs: Costs, prices: [Int]) -> Auction {
+  require prices.size == puzzle.sizes.size
   claim every limit: Int {
     if result.bound > limit * per_move { costs_more_than(puzzle, costs, limit) }
   }
 
   var bound = 0, picks = List<List<Size>>()
   for party, price in prices {
+    invariant every plan: List<Size> {
+      bound == range_list(0, party).sum(each => stake(puzzle.sizes, costs, prices, plan, 0, each))
+    }
+
     if puzzle.is_waiting(party) { bound += price }
   }
 
   for table in 0..puzzle.room.size {
+    invariant every plan: List<Size> {
+      if solves(puzzle, plan) { bound <= stakes(puzzle.sizes, costs, prices, plan, table) }
+    }
+
     pick = peaceful_pick(puzzle, table, bids_for(puzzle, costs, prices, table), most_clashes, 0)
     bound -= pick.gain
+    prove every plan: List<Size> {
+      if solves(puzzle, plan) {
+        bound <= stakes(puzzle.sizes, costs, prices, plan, table + 1)
+      }
+    } by {
+      stakes_fall_by_gain(puzzle.sizes, costs, prices, plan, table)
+    }
+
     picks.push(pick.parties)
+  }
+
+  prove every plan: List<Size> {
+    if solves(puzzle, plan) { bound <= per_move * plan_cost(puzzle.sizes, costs, plan) }
+  } by {
+    stakes_end_as_costs(puzzle, costs, prices, plan)
   }
 
   Auction { bound, picks }
@@ -34,10 +57,54 @@ pub fn hold(puzzle: Puzzle, costs: Costs, prices: [Int]) -> Auction {
 data Bid { party: Size, size: Size, gain: Int }
 data Pick { gain: Int, parties: List<Size> }
 
+// The seats that the bids take at a table under some plan, and what they gain it.
+spec fn seats_won(bids: [Bid], plan: [Size], table: Size) -> Int {
+  claim result >= 0
+
+  bids.sum(bid => if plan.get(bid.party) == table { Int(bid.size) } else { 0 })
+}
+
+spec fn gain_won(bids: [Bid], plan: [Size], table: Size) -> Int {
+  bids.sum(bid => if plan.get(bid.party) == table { bid.gain } else { 0 })
+}
+
+spec fn are_waiting(puzzle: Puzzle, bids: [Bid]) -> Bool {
+  every bid in bids {
+    bid.party < puzzle.sizes.size and puzzle.sizes[bid.party] > 0
+  }
+}
+
 // The parties that could sit at the table, and that it would gain from.
 fn bids_for(puzzle: Puzzle, costs: Costs, prices: [Int], table: Size) -> List<Bid> {
+  claim are_waiting(puzzle, result)
+  claim every plan: List<Size> {
+    if solves(puzzle, plan) {
+      seats_won(result, plan, table) <= load(puzzle.sizes, plan, table)
+        and gain_won(result, plan, table)
+          >= table_gain(puzzle.sizes, costs, prices, plan, table, puzzle.sizes.size)
+    }
+  }
+
   var bids = List<Bid>()
   for party, size in puzzle.sizes {
+    invariant are_waiting(puzzle, bids)
+    invariant every plan: List<Size> {
+      seats_won(bids, plan, table)
+        <= range_list(0, party).sum(each => share(puzzle.sizes, plan, table, each))
+    }
+
+    invariant every plan: List<Size> {
+      if solves(puzzle, plan) {
+        gain_won(bids, plan, table) >= table_gain(puzzle.sizes, costs, prices, plan, table, party)
+      }
+    }
+
+    prove every plan: List<Size> {
+      if solves(puzzle, plan) and size > 0 { puzzle.can_sit(party, plan[party]) }
+    } by {
+      only_sits_where_it_can(puzzle, plan, party)
+    }
+
     if size == 0 or not puzzle.can_sit(party, table) { continue }
     gain = prices[party] - costs[party][table] * per_move
     if gain > 0 { bids.push(Bid { party, size, gain }) }
@@ -52,18 +119,42 @@ const most_clashes = 4
 // If the best pick has a party and its rival, the table has to do without one or the other. A pick
 // that gains no more than `to_beat` is of no use, so its clashes are left in.
 fn peaceful_pick(puzzle: Puzzle, table: Size, bids: [Bid], clashes: Int, to_beat: Int) -> Pick {
+  proved require are_waiting(puzzle, bids) and table < puzzle.room.size
+  claim every plan: List<Size> {
+    if solves(puzzle, plan) and seats_won(bids, plan, table) <= puzzle.room[table] {
+      gain_won(bids, plan, table) <= result.gain
+    }
+  }
+
   pick = best_pick(bids, puzzle.room[table])
   if clashes <= 0 or pick.gain <= to_beat { return pick }
   party = first_to_clash(puzzle, bids, pick.parties) else return pick
-  friends = bids.filter(bid => not puzzle.rivals[party].has(bid.party))
+  rivals = puzzle.rivals[party]
+  friends = bids.filter(bid => not rivals.has(bid.party))
   with_party = peaceful_pick(puzzle, table, friends, clashes - 1, to_beat)
   others = bids.filter(bid => bid.party != party)
   without = peaceful_pick(puzzle, table, others, clashes - 1, max(to_beat, with_party.gain))
+  prove every plan: List<Size> {
+    if solves(puzzle, plan) and plan[party] == table { wins_the_same(bids, friends, plan, table) }
+  } by {
+    losers_can_go(bids, bid => not rivals.has(bid.party), plan, table)
+  }
+
+  prove every plan: List<Size> {
+    if plan.get(party) != table { wins_the_same(bids, others, plan, table) }
+  } by {
+    losers_can_go(bids, bid => bid.party != party, plan, table)
+  }
+
   if with_party.gain >= without.gain { with_party } else { without }
 }
 
 // Of the picked parties that have a picked rival, returns the one that gains the table most.
 fn first_to_clash(puzzle: Puzzle, bids: [Bid], picked: [Size]) -> Size? {
+  claim if result is some(party) {
+    any bid in bids { bid.party == party }
+  }
+
   clashing = picked.filter(party => puzzle.rivals[party].any(rival => picked.has(rival)))
   if clashing.is_empty() { return none }
   bids.filter(bid => clashing.has(bid.party)).max_by(bid => bid.gain)?.party
@@ -74,17 +165,37 @@ type Link { party: Size, rest: Size? }
 
 // Solves the knapsack problem, ignoring that the parties may be each other's rivals.
 fn best_pick(bids: [Bid], room: Size) -> Pick {
+  claim every plan: List<Size> {
+    every table: Size {
+      if seats_won(bids, plan, table) <= room { gain_won(bids, plan, table) <= result.gain }
+    }
+  }
+
   // These two have the best pick so far for each number of seats.
   var gains = List.filled(room + 1, 0), heads = List<Size?>.filled(room + 1, none)
   var links = List<Link>()
-  for bid in bids {
+  for done, bid in bids {
+    invariant gains.size == room + 1 and are_best(gains, bids[..done])
+
+    spec earlier = gains
     for seats in reverse bid.size..room + 1 {
+      invariant gains.size == room + 1 and every each in 0..gains.size {
+        gains[each]
+          == if each < seats {
+            earlier[each]
+          } else {
+            max(earlier[each], earlier[each - bid.size] + bid.gain)
+          }
+      }
+
       if gains[seats - bid.size] + bid.gain > gains[seats] {
         gains[seats] = gains[seats - bid.size] + bid.gain
         links.push(Link { party: bid.party, rest: heads[seats - bid.size] })
         heads[seats] = links.size - 1
       }
     }
+
+    proof one_more_bid(bids[..done], bid, earlier, gains)
   }
 
   var parties = List<Size>(), next = heads[room]
@@ -94,4 +205,96 @@ fn best_pick(bids: [Bid], room: Size) -> Pick {
   }
 
   Pick { gain: gains[room], parties }
+}
+
+// No plan gains a table more from these bids than `gains` has for the seats that they take.
+spec fn are_best(gains: [Int], bids: [Bid]) -> Bool {
+  every plan: List<Size> {
+    every table: Size {
+      every seats in 0..gains.size {
+        if seats_won(bids, plan, table) <= seats { gain_won(bids, plan, table) <= gains[seats] }
+      }
+    }
+  }
+}
+
+proof fn one_more_bid(bids: [Bid], bid: Bid, earlier: [Int], gains: [Int]) {
+  require are_best(earlier, bids), gains.size == earlier.size
+  require every seats in 0..gains.size {
+    gains[seats] >= earlier[seats]
+      and if seats >= bid.size { gains[seats] >= earlier[seats - bid.size] + bid.gain }
+  }
+
+  claim are_best(gains, bids + [bid])
+}
+
+spec fn wins_the_same(bids: [Bid], fewer: [Bid], plan: [Size], table: Size) -> Bool {
+  seats_won(fewer, plan, table) == seats_won(bids, plan, table)
+    and gain_won(fewer, plan, table) == gain_won(bids, plan, table)
+}
+
+proof fn losers_can_go(bids: [Bid], is_kept: fn(Bid) -> Bool, plan: [Size], table: Size) {
+  require every bid in bids { is_kept(bid) or plan.get(bid.party) != table }
+  claim wins_the_same(bids, bids.filter(is_kept), plan, table)
+}
+
+// What a table gains from one party under some plan.
+spec fn party_gain(
+  sizes: [Size],
+  costs: Costs,
+  prices: [Int],
+  plan: [Size],
+  table: Int,
+  party: Int,
+) -> Int {
+  if share(sizes, plan, table, party) > 0 {
+    (prices.get(party) else 0) - cost_at(costs, party, table) * per_move
+  } else {
+    0
+  }
+}
+
+spec fn table_gain(
+  sizes: [Size],
+  costs: Costs,
+  prices: [Int],
+  plan: [Size],
+  table: Int,
+  end: Int,
+) -> Int {
+  range_list(0, end).sum(party => party_gain(sizes, costs, prices, plan, table, party))
+}
+
+// What a party counts for once the tables before `end` have taken their gains: its cost if it's at
+// one of them, and otherwise still its price.
+spec fn stake(
+  sizes: [Size],
+  costs: Costs,
+  prices: [Int],
+  plan: [Size],
+  end: Int,
+  party: Int,
+) -> Int {
+  if (sizes.get(party) else 0) == 0 { return 0 }
+  if plan.get(party) is some(at) and at < end {
+    per_move * party_cost(sizes, costs, plan, party)
+  } else {
+    prices.get(party) else 0
+  }
+}
+
+spec fn stakes(sizes: [Size], costs: Costs, prices: [Int], plan: [Size], end: Int) -> Int {
+  range_list(0, sizes.size).sum(party => stake(sizes, costs, prices, plan, end, party))
+}
+
+proof fn stakes_fall_by_gain(sizes: [Size], costs: Costs, prices: [Int], plan: [Size], table: Int) {
+  claim stakes(sizes, costs, prices, plan, table + 1)
+    == stakes(sizes, costs, prices, plan, table)
+      - table_gain(sizes, costs, prices, plan, table, sizes.size)
+}
+
+proof fn stakes_end_as_costs(puzzle: Puzzle, costs: Costs, prices: [Int], plan: [Size]) {
+  require solves(puzzle, plan)
+  claim stakes(puzzle.sizes, costs, prices, plan, puzzle.room.size)
+    == per_move * plan_cost(puzzle.sizes, costs, plan)
 }

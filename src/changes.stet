@@ -60,6 +60,22 @@ pub spec fn are_the_changes(
   }) and changes.count(change => change is :moved(_, _, _)) == moves(wedding, chart, seating)
 }
 
+spec fn is_listed(
+  wedding: Wedding,
+  chart: OldChart,
+  seating: [Size],
+  changes: [Change],
+  guest: Int,
+) -> Bool {
+  wedding.guests.get(guest) is some(name)
+    and seating.get(guest) is some(at)
+    and wedding.tables.get(at) is some(table)
+    and match chart.table_of.get(name) {
+      none => changes.has(:new(name, table.name))
+      some(was) => was == table.name or changes.has(:moved(name, was, table.name))
+    }
+}
+
 // Moved and new guests come in the wedding's order, and then departed ones in the chart's.
 pub fn list(wedding: Wedding, chart: OldChart, seating: [Size]) -> List<Change> {
   proved require fits(wedding, seating)
@@ -67,6 +83,11 @@ pub fn list(wedding: Wedding, chart: OldChart, seating: [Size]) -> List<Change> 
 
   var changes = List<Change>()
   for guest, at in seating {
+    invariant every change in changes { is_true(wedding, chart, seating, change) }
+    invariant every each in 0..guest { is_listed(wedding, chart, seating, changes, each) }
+    invariant changes.count(change => change is :moved(_, _, _)) == range_list(0, guest)
+      .sum(each => Int(is_move(wedding, chart, each, seating.get(each) else 0)))
+
     (name, table) = (wedding.guests[guest], wedding.tables[at].name)
     match chart.table_of.get(name) {
       none => changes.push(:new(name, table))
@@ -76,6 +97,13 @@ pub fn list(wedding: Wedding, chart: OldChart, seating: [Size]) -> List<Change> 
 
   invited = Set.of(wedding.guests)
   for name, was in chart.table_of {
+    invariant every change in changes { is_true(wedding, chart, seating, change) }
+    invariant every each in 0..seating.size { is_listed(wedding, chart, seating, changes, each) }
+    invariant changes.count(change => change is :moved(_, _, _)) == moves(wedding, chart, seating)
+    invariant every other, from in chart.table_of {
+      _rest.has(other) or wedding.guests.has(other) or changes.has(:gone(other, from))
+    }
+
     if not invited.has(name) { changes.push(:gone(name, was)) }
   }
 

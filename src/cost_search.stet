@@ -2,11 +2,11 @@
 // settles the cost, and leaves the ordinary search to seat the rest.
 import ./auction { per_move }
 import ./budget { Budget }
-import ./costs { Costs, costs_more_than }
+import ./costs { Costs, cost_without, costs_more_than, plan_cost }
 import ./guide { Guide }
 import ./homes { Homes, opening_prices }
 import ./pricing
-import ./puzzle { Puzzle }
+import ./puzzle { Puzzle, solves }
 import ./search { Outcome, find_shortage, search }
 
 // Tuning starts from `prices`. A plan that it finds isn't proved right, or within the limit, so the
@@ -47,6 +47,15 @@ pub fn search_within(
   if outcome is not :impossible { return outcome }
 
   (rest, left) = (puzzle.after_seating(party, home), limit - costs[party][home])
+  prove every plan: List<Size> {
+    if solves(puzzle, plan) and plan[party] == home {
+      plan_cost(rest.sizes, costs, plan)
+        == plan_cost(puzzle.sizes, costs, plan) - costs[party][home]
+    }
+  } by {
+    cost_without(puzzle.sizes, costs, plan, party)
+  }
+
   match search_within(rest, costs, left, tuned.prices, edit guide, edit budget) {
     :found(others) => {
       var plan = others

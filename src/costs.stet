@@ -1,6 +1,7 @@
 // What a plan costs: how many guests it moves from where the old chart had them.
+import ./changes { is_move, moves }
 import ./chart_file { OldChart }
-import ./parties { Parties, follows }
+import ./parties { Parties, follows, plan_of }
 import ./puzzle { Puzzle, solves }
 import ./wedding { Wedding }
 
@@ -27,14 +28,87 @@ pub spec fn costs_more_than(puzzle: Puzzle, costs: Costs, limit: Int) -> Bool {
   }
 }
 
+// Once a party is seated, the others have that much less to spend.
+pub proof fn cost_without(sizes: [Size], costs: Costs, plan: [Size], party: Size) {
+  require party < sizes.size
+  claim plan_cost(sizes.with_item_at(party, 0), costs, plan)
+    == plan_cost(sizes, costs, plan) - party_cost(sizes, costs, plan, party)
+
+  sum_differs_at(
+    range_list(0, sizes.size),
+    party,
+    each => party_cost(sizes, costs, plan, each),
+    each => party_cost(sizes.with_item_at(party, 0), costs, plan, each),
+  )
+}
+
+// What a plan costs if no party has a table yet.
+pub spec fn whole_cost(costs: Costs, plan: [Size]) -> Int {
+  range_list(0, costs.size).sum(party => cost_at(costs, party, plan.get(party) else 0))
+}
+
+pub proof fn costs_no_more_than_whole(sizes: [Size], costs: Costs, plan: [Size]) {
+  require sizes.size == costs.size
+  claim plan_cost(sizes, costs, plan) <= whole_cost(costs, plan)
+}
+
 pub fn to_costs(wedding: Wedding, chart: OldChart, parties: Parties) -> Costs {
-  var costs = List.filled(parties.leaders.size, List.filled(wedding.tables.size, Size(0)))
-  for guest, party in parties.of_guest {
-    was = chart.table_of.get(wedding.guests[guest]) else continue
-    for at, table in wedding.tables {
-      if table.name != was { costs[party][at] += 1 }
+  claim result.size == parties.leaders.size
+  claim every seating: List<Size> {
+    if follows(parties, seating, plan_of(parties, seating)) {
+      whole_cost(result, plan_of(parties, seating)) == moves(wedding, chart, seating)
     }
   }
 
+  var costs = List.filled(parties.leaders.size, List.filled(wedding.tables.size, Size(0)))
+  for guest, party in parties.of_guest {
+    invariant costs.size == parties.leaders.size
+      and every row in costs { row.size == wedding.tables.size }
+    invariant every seating: List<Size> {
+      if follows(parties, seating, plan_of(parties, seating)) {
+        whole_cost(costs, plan_of(parties, seating)) == range_list(0, guest)
+          .sum(each => Int(is_move(wedding, chart, each, seating.get(each) else 0)))
+      }
+    }
+
+    add_guest(edit costs, wedding, chart, guest, party)
+  }
+
   costs
+}
+
+fn add_guest(edit costs: Costs, wedding: Wedding, chart: OldChart, guest: Size, party: Size) {
+  proved require party < costs.size and every row in costs { row.size == wedding.tables.size }
+  claim costs.size == old costs.size and every row in costs { row.size == wedding.tables.size }
+  claim every plan: List<Size> {
+    whole_cost(costs, plan)
+      == whole_cost(old costs, plan) + Int(is_move(wedding, chart, guest, plan.get(party) else 0))
+  }
+
+  was = chart.table_of.get(wedding.guests[guest]) else return
+  for at, table in wedding.tables {
+    invariant costs.size == old costs.size
+      and every row in costs { row.size == wedding.tables.size }
+    invariant every each in 0..costs.size {
+      every other in 0..wedding.tables.size {
+        costs[each][other]
+          == (old costs)[each][other]
+            + Int(each == party and other < at and wedding.tables[other].name != was)
+      }
+    }
+
+    if table.name != was { costs[party][at] += 1 }
+  }
+
+  prove every plan: List<Size> {
+    whole_cost(costs, plan)
+      == whole_cost(old costs, plan) + Int(is_move(wedding, chart, guest, plan.get(party) else 0))
+  } by {
+    sum_differs_at(
+      range_list(0, costs.size),
+      party,
+      each => cost_at(costs, each, plan.get(each) else 0),
+      each => cost_at(old costs, each, plan.get(each) else 0),
+    )
+  }
 }

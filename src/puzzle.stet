@@ -104,6 +104,7 @@ pub fn Puzzle.forbid(edit self, party: Size, table: Size) {
 // Returns what's left to decide once this party has this table.
 pub fn Puzzle.after_seating(self, party: Size, table: Size) -> Puzzle {
   require @is_waiting(party), @can_sit(party, table)
+  claim result.sizes == @sizes.with_item_at(party, 0)
   claim every plan: List<Size> {
     if solves(self, plan) and plan[party] == table { solves(result, plan) }
   }

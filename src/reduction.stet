@@ -4,6 +4,8 @@ import ./puzzle { Puzzle, are_mutual, load, solves }
 import ./wedding { Request, Wedding, have_feature, sit_apart, sit_at, works }
 
 pub fn to_puzzle(wedding: Wedding, requests: [Request], parties: Parties) -> Puzzle {
+  claim result.sizes.size == parties.leaders.size
+
   // Every seating that works is a solution, so an unsolvable puzzle means an impossible wedding.
   claim every seating: List<Size> {
     if is_candidate(wedding, requests, parties, seating) {

@@ -3,10 +3,10 @@ import ./budget { Budget }
 import ./changes { Change, are_the_changes, count_moves, moves, moves_at_least }
 import ./chart_file { OldChart }
 import ./cost_search { search_within }
-import ./costs { to_costs }
+import ./costs { costs_no_more_than_whole, plan_cost, to_costs }
 import ./guide { Guide }
 import ./homes { opening_prices }
-import ./parties { Parties }
+import ./parties { Parties, plan_of }
 import ./reduction { to_puzzle }
 import ./search { Outcome }
 import ./wedding { Request, Wedding, works }
@@ -101,6 +101,14 @@ fn attempt_within(
   parties = Parties(wedding, requests)
   puzzle = to_puzzle(wedding, requests, parties)
   costs = to_costs(wedding, chart, parties)
+  prove every seating: List<Size> {
+    if works(wedding, requests, seating) {
+      plan_cost(puzzle.sizes, costs, plan_of(parties, seating)) <= moves(wedding, chart, seating)
+    }
+  } by {
+    costs_no_more_than_whole(puzzle.sizes, costs, plan_of(parties, seating))
+  }
+
   steps = first_steps << round
   var guide = Guide(puzzle, round, deadline), budget = Budget { steps, deadline }
   match search_within(

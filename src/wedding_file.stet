@@ -52,14 +52,13 @@ pub fn parse(text: Str) -> WeddingFile {
 // The wedding so far, and its names by `name_key`.
 type Reader {
   wedding: Wedding = Wedding { guests: [], households: [], tables: [] },
-  guests: Map<Text, KnownGuest> = Map(),
-  tables: Map<Text, Size> = Map(),
-  table_lines: Map<Text, Int> = Map(),
+  guests: Map<Text, Known> = Map(),
+  tables: Map<Text, Known> = Map(),
   household_lines: Map<Text, Int> = Map(),
   features: Map<Text, Text> = Map(),
 }
 
-type KnownGuest { position: Size, line: Int }
+type Known { position: Size, line: Int }
 
 spec fn has_read(reader: Reader, lines: [Line]) -> Bool {
   has_the_guests(lines, reader.wedding.guests)
@@ -89,9 +88,13 @@ spec fn knows_its_features(reader: Reader) -> Bool {
 }
 
 spec fn knows_its_tables(reader: Reader) -> Bool {
-  (every key, at in reader.tables {
-    at < reader.wedding.tables.size and name_key(reader.wedding.tables[at].name) == key
-  }) and every at, table in reader.wedding.tables { reader.tables.get(name_key(table.name)) == at }
+  (every key, known in reader.tables {
+    known.position < reader.wedding.tables.size
+      and name_key(reader.wedding.tables[known.position].name) == key
+  })
+    and every at, table in reader.wedding.tables {
+      reader.tables.get(name_key(table.name)) is some(known) and known.position == at
+    }
 }
 
 // A request has to wait until all of the guests and tables are known.
@@ -120,7 +123,11 @@ fn Reader.add_table(edit self, line: Line) {
       and is_table(line, table)
   }
 
-  reserve_label(edit @table_lines, line)
+  claim if succeeds and knows_its_tables(old self) { knows_its_tables(self) }
+
+  key = name_key(line.label)
+  if @tables.get(key) is some(known) { fail repeated_label(line, known.line) }
+  @tables[key] = Known { position: @wedding.tables.size, line: line.number }
   seats = parse_seats(line.items[0])
     else fail line.mistake("expected a number of seats, but found \"{line.items[0]}\"")
 
@@ -130,7 +137,6 @@ fn Reader.add_table(edit self, line: Line) {
 
   var features = List<Text>()
   for name in line.items[1..] { features.push_unique(@feature(name)) }
-  @tables[name_key(line.label)] = @wedding.tables.size
   @wedding.tables.push(Table { name: line.label, seats, features })
 }
 
@@ -144,16 +150,14 @@ fn has_split_seats(line: Line) -> Bool {
 fn is_number(text: Str) -> Bool { text.bytes.all(byte => byte.is_digit()) }
 
 fn Reader.add_household(edit self, line: Line) {
-  reserve_label(edit @household_lines, line)
+  first = @household_lines.get_or_insert(name_key(line.label), line.number)
+  if first != line.number { fail repeated_label(line, first) }
   members = @add_guests(line)
   @wedding.households.push(Household { name: line.label, members })
 }
 
-fn reserve_label(edit lines: Map<Text, Int>, line: Line) {
-  first = lines.get_or_insert(name_key(line.label), line.number)
-  if first != line.number {
-    fail line.mistake("{line.keyword.name} \"{line.label}\" is already on line {first}")
-  }
+fn repeated_label(line: Line, first: Int) -> Mistake {
+  line.mistake("{line.keyword.name} \"{line.label}\" is already on line {first}")
 }
 
 // Returns the new guests' positions.
@@ -173,7 +177,7 @@ fn Reader.add_guests(edit self, line: Line) -> List<Size> {
     }
 
     position = @wedding.guests.size
-    @guests[key] = KnownGuest { position, line: line.number }
+    @guests[key] = Known { position, line: line.number }
     @wedding.guests.push(name)
     added.push(position)
   }
@@ -198,12 +202,15 @@ fn Reader.wish(self, line: Line) -> Wish? {
     :together => :together
     :apart => :apart
     :needs => :needs(@features[name_key(line.label)])
-    :at => :at(
-      @tables.get(name_key(line.label))
-        else fail line.mistake("there's no table named \"{line.label}\"")
-    )
+    :at => :at(@table_named(line))
     :table | :household | :guests => none
   }
+}
+
+fn Reader.table_named(self, line: Line) -> Size {
+  known = @tables.get(name_key(line.label))
+    else fail line.mistake("there's no table named \"{line.label}\"")
+  known.position
 }
 
 fn Reader.request(self, wish: Wish, line: Line) -> Request {
