@@ -54,7 +54,7 @@ pub fn hold(puzzle: Puzzle, costs: Costs, prices: [Int]) -> Auction {
   Auction { bound, picks }
 }
 
-data Bid { party: Size, size: Size, gain: Int }
+data Bid { party: Size, size: Size, gain: Size }
 data Pick { gain: Int, parties: List<Size> }
 
 // The seats that the bids take at a table under some plan, and what they gain it.
@@ -65,7 +65,7 @@ spec fn seats_won(bids: [Bid], plan: [Size], table: Size) -> Int {
 }
 
 spec fn gain_won(bids: [Bid], plan: [Size], table: Size) -> Int {
-  bids.sum(bid => if plan.get(bid.party) == table { bid.gain } else { 0 })
+  bids.sum(bid => if plan.get(bid.party) == table { Int(bid.gain) } else { 0 })
 }
 
 spec fn are_waiting(puzzle: Puzzle, bids: [Bid]) -> Bool {
@@ -107,7 +107,7 @@ fn bids_for(puzzle: Puzzle, costs: Costs, prices: [Int], table: Size) -> List<Bi
 
     if size == 0 or not puzzle.can_sit(party, table) { continue }
     gain = prices[party] - costs[party][table] * per_move
-    if gain > 0 { bids.push(Bid { party, size, gain }) }
+    if gain > 0 { bids.push(Bid { party, size, gain: Size(gain) }) }
   }
 
   bids
@@ -169,6 +169,10 @@ fn best_pick(bids: [Bid], room: Size) -> Pick {
     every table: Size {
       if seats_won(bids, plan, table) <= room { gain_won(bids, plan, table) <= result.gain }
     }
+  }
+
+  if bids.sum(bid => Int(bid.size)) <= room {
+    return Pick { gain: bids.sum(bid => Int(bid.gain)), parties: bids.map(bid => bid.party) }
   }
 
   // These two have the best pick so far for each number of seats.

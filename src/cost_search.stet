@@ -32,12 +32,13 @@ pub fn search_within(
     return search(puzzle, edit guide, edit budget)
   }
 
-  tuned = pricing.tune(puzzle, costs, found_homes, limit, prices, edit budget)
-  if tuned.bound > limit * per_move { return :impossible }
   if fill_gaps(puzzle, found_homes, edit guide, budget.deadline) is some(plan)
       and cost_of(puzzle, costs, plan) <= limit {
     return :found(plan)
   }
+
+  tuned = pricing.tune(puzzle, costs, found_homes, limit, prices, edit budget)
+  if tuned.bound > limit * per_move { return :impossible }
 
   // Few parties have to leave home, so trying that first soon gets to a plan.
   (party, home) = guide.next_to_leave(found_homes, tuned.unrest)

@@ -263,3 +263,10 @@ wedding.requests += [f"needs ramp: {members[0]}" for members in wedding.househol
 start = time.monotonic()
 assert wedding.expect_changes(old, limit="2s")[0] == 6
 assert 2 <= time.monotonic() - start < 10
+
+# Tables that could each hold everyone don't slow it down.
+wedding = Wedding()
+wedding.tables = {f"T{at}": (10**9, []) for at in range(200)}
+wedding.households = [[f"G{at}"] for at in range(3000)]
+wedding.requests = ["apart: G0, G200, G400", "at T1: G600", "apart: G600, G1"]
+assert wedding.expect_changes({f"G{at}": f"T{at % 200}" for at in range(3000)}, "30s") == (0, 4)
