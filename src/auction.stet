@@ -9,8 +9,9 @@ import ./puzzle { Puzzle, load, only_sits_where_it_can, share, solves }
 // Prices and bounds are in these fractions of a move.
 pub const per_move = 4096
 
-// `picks` has each table's parties, which only guide the search.
-pub data Auction { bound: Int, picks: List<List<Size>> }
+// `picks` has each table's parties, which only guide the search. `clashes` counts those between
+// rivals that were looked into, as a measure of the work.
+pub data Auction { bound: Int, picks: List<List<Size>>, clashes: Int }
 
 pub fn hold(puzzle: Puzzle, costs: Costs, prices: [Int]) -> Auction {
   require prices.size == puzzle.sizes.size
@@ -18,7 +19,7 @@ pub fn hold(puzzle: Puzzle, costs: Costs, prices: [Int]) -> Auction {
     if result.bound > limit * per_move { costs_more_than(puzzle, costs, limit) }
   }
 
-  var bound = 0, picks = List<List<Size>>()
+  var bound = 0, picks = List<List<Size>>(), clashes = 0
   for party, price in prices {
     invariant every plan: List<Size> {
       bound == range_list(0, party).sum(each => stake(puzzle.sizes, costs, prices, plan, 0, each))
@@ -32,7 +33,10 @@ pub fn hold(puzzle: Puzzle, costs: Costs, prices: [Int]) -> Auction {
       if solves(puzzle, plan) { bound <= stakes(puzzle.sizes, costs, prices, plan, table) }
     }
 
-    pick = peaceful_pick(puzzle, table, bids_for(puzzle, costs, prices, table), most_clashes, 0)
+    var clashes_left = most_clashes
+    bids = bids_for(puzzle, costs, prices, table)
+    pick = peaceful_pick(puzzle, table, bids, edit clashes_left, 0)
+    clashes += most_clashes - clashes_left
     bound -= pick.gain
     prove every plan: List<Size> {
       if solves(puzzle, plan) {
@@ -51,7 +55,7 @@ pub fn hold(puzzle: Puzzle, costs: Costs, prices: [Int]) -> Auction {
     stakes_end_as_costs(puzzle, costs, prices, plan)
   }
 
-  Auction { bound, picks }
+  Auction { bound, picks, clashes }
 }
 
 data Bid { party: Size, size: Size, gain: Size }
@@ -113,12 +117,19 @@ fn bids_for(puzzle: Puzzle, costs: Costs, prices: [Int], table: Size) -> List<Bi
   bids
 }
 
-// Each clash doubles the work. One that's left in a pick only makes the bound lower.
-const most_clashes = 4
+// How many clashes between rivals one table may look into. Each takes two more knapsacks, and one
+// that's left in a pick only makes the bound lower.
+const most_clashes = 48
 
 // If the best pick has a party and its rival, the table has to do without one or the other. A pick
 // that gains no more than `to_beat` is of no use, so its clashes are left in.
-fn peaceful_pick(puzzle: Puzzle, table: Size, bids: [Bid], clashes: Int, to_beat: Int) -> Pick {
+fn peaceful_pick(
+  puzzle: Puzzle,
+  table: Size,
+  bids: [Bid],
+  edit clashes_left: Int,
+  to_beat: Int,
+) -> Pick {
   proved require are_waiting(puzzle, bids) and table < puzzle.room.size
   claim every plan: List<Size> {
     if solves(puzzle, plan) and seats_won(bids, plan, table) <= puzzle.room[table] {
@@ -127,13 +138,14 @@ fn peaceful_pick(puzzle: Puzzle, table: Size, bids: [Bid], clashes: Int, to_beat
   }
 
   pick = best_pick(bids, puzzle.room[table])
-  if clashes <= 0 or pick.gain <= to_beat { return pick }
+  if clashes_left <= 0 or pick.gain <= to_beat { return pick }
   party = first_to_clash(puzzle, bids, pick.parties) else return pick
+  clashes_left -= 1
   rivals = puzzle.rivals[party]
   friends = bids.filter(bid => not rivals.has(bid.party))
-  with_party = peaceful_pick(puzzle, table, friends, clashes - 1, to_beat)
+  with_party = peaceful_pick(puzzle, table, friends, edit clashes_left, to_beat)
   others = bids.filter(bid => bid.party != party)
-  without = peaceful_pick(puzzle, table, others, clashes - 1, max(to_beat, with_party.gain))
+  without = peaceful_pick(puzzle, table, others, edit clashes_left, max(to_beat, with_party.gain))
   prove every plan: List<Size> {
     if solves(puzzle, plan) and plan[party] == table { wins_the_same(bids, friends, plan, table) }
   } by {

@@ -5,7 +5,7 @@ fn bound_for(sizes: List<Size>, room: List<Size>, costs: Costs, prices: [Int]) -
 
 test "a table that's one seat short has to lose a whole party" {
   expect bound_for([2, 3, 3], [7, 7], [[0, 2], [0, 3], [0, 3]], [2, 3, 3])
-    == Auction { bound: 2 * per_move, picks: [[2, 1], []] }
+    == Auction { bound: 2 * per_move, picks: [[2, 1], []], clashes: 0 }
 }
 
 test "prices show that a new couple needs someone to make room" {
@@ -22,5 +22,5 @@ test "a party that has a table plays no part" {
 test "a table that has rivals has to lose the cheaper side" {
   puzzle = Puzzle([3, 1, 1], [9, 9], [[1, 2], [0], [0]])
   expect hold(puzzle, [[0, 3], [0, 1], [0, 1]], [3 * per_move, per_move, per_move])
-    == Auction { bound: 2 * per_move, picks: [[0], []] }
+    == Auction { bound: 2 * per_move, picks: [[0], []], clashes: 1 }
 }

@@ -17,6 +17,7 @@ const first_share = 1.0 / 7.0
 const least_share = 0.03
 
 // A table can usually swap a party for another of its size, so their prices have to move together.
+// Requests can rule such swaps out, so tuning tries without this before it gives up.
 const pull_of_size = 2.0
 
 // `unrest` is by party: how often its home passed it over, or picked a rival of it too.
@@ -39,12 +40,17 @@ pub fn tune(
   var share = first_share
   while best.bound <= limit * per_move and idle < patience and budget.spend_step() {
     aim = min((limit + 1) * per_move - best.bound, 2 * per_move)
-    prices = adjusted(puzzle, best.prices, neglect, pace * F64(aim)) else break
+    pull = if idle < patience / 2 { pull_of_size } else { 0.0 }
+    prices = adjusted(puzzle, best.prices, neglect, pace * F64(aim), pull) else break
     held = auction.hold(puzzle, costs, prices)
+
+    // A clash at each table is about as much work as another auction.
+    budget.steps -= held.clashes / puzzle.room.size
+
     blend(edit neglect, neglect_in(puzzle, held), share)
     blend(edit best.unrest, unrest_in(puzzle, homes, held), share)
     share = max(share / (1.0 + share), least_share)
-    if held.bound > best.bound {
+    if held.bound >= best.bound {
       (best.bound, best.prices) = (held.bound, prices)
       pace = min(pace * 1.3, 2.0)
     } else {
@@ -83,13 +89,13 @@ fn blend(edit averages: [F64], latest: [F64], share: F64) {
 
 // Returns prices that should raise the bound by about `rise`, or none if each party is already
 // picked about once.
-fn adjusted(puzzle: Puzzle, prices: [Int], neglect: [F64], rise: F64) -> List<Int>? {
+fn adjusted(puzzle: Puzzle, prices: [Int], neglect: [F64], rise: F64, pull: F64) -> List<Int>? {
   var by_size = List.filled((puzzle.sizes.max() else 0) + 1, 0.0)
   for party, size in puzzle.sizes { by_size[size] += neglect[party] }
 
   var pushes = List<F64>(), slope = 0.0
   for party, size in puzzle.sizes {
-    push = neglect[party] + pull_of_size * by_size[size]
+    push = neglect[party] + pull * by_size[size]
     pushes.push(push)
     slope += push * neglect[party]
   }

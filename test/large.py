@@ -236,6 +236,16 @@ for sizes in [(1, 2, 2, 2, 3, 4), (2, 2, 2, 2, 2, 2, 3, 4), (2, 3, 3, 4, 4, 5)]:
         code, moved = wedding.expect_changes(wedding.hidden, limit="5s")
         assert code == 0 and 0 < moved < 30, (sizes, size, code, moved)
 
+# The same goes when `at` lines hold half of the other households in place.
+for size in range(150, 301, 15):
+    wedding = full_wedding(size)
+    change_late(wedding, 3)
+    named = set(re.findall(r"G\d+", " ".join(wedding.requests)))
+    held = [members[0] for members in wedding.households[:-1:2] if members[0] not in named]
+    wedding.requests += [f"at {wedding.hidden[guest]}: {guest}" for guest in held]
+    code, moved = wedding.expect_changes(wedding.hidden, limit="5s")
+    assert code == 0 and 0 < moved < 30, (size, code, moved)
+
 # A much larger wedding may run out of time, but not with the room reshuffled.
 wedding = full_wedding(2000)
 del wedding.requests[500:]
