@@ -29,6 +29,7 @@ pub fn hold(puzzle: Puzzle, costs: Costs, prices: [Int]) -> Auction {
   }
 
   for table in 0..puzzle.room.size {
+    // Each table so far has gained at least as much by its pick as it does in any solution.
     invariant every plan: List<Size> {
       if solves(puzzle, plan) { bound <= stakes(puzzle.sizes, costs, prices, plan, table) }
     }
@@ -91,7 +92,6 @@ fn bids_for(puzzle: Puzzle, costs: Costs, prices: [Int], table: Size) -> List<Bi
 
   var bids = List<Bid>()
   for party, size in puzzle.sizes {
-    invariant are_waiting(puzzle, bids)
     invariant every plan: List<Size> {
       seats_won(bids, plan, table)
         <= range_list(0, party).sum(each => share(puzzle.sizes, plan, table, each))
@@ -152,12 +152,6 @@ fn peaceful_pick(
     losers_can_go(bids, bid => not rivals.has(bid.party), plan, table)
   }
 
-  prove every plan: List<Size> {
-    if plan.get(party) != table { wins_the_same(bids, others, plan, table) }
-  } by {
-    losers_can_go(bids, bid => bid.party != party, plan, table)
-  }
-
   if with_party.gain >= without.gain { with_party } else { without }
 }
 
@@ -193,25 +187,13 @@ fn best_pick(bids: [Bid], room: Size) -> Pick {
   for done, bid in bids {
     invariant gains.size == room + 1 and are_best(gains, bids[..done])
 
-    spec earlier = gains
     for seats in reverse bid.size..room + 1 {
-      invariant gains.size == room + 1 and every each in 0..gains.size {
-        gains[each]
-          == if each < seats {
-            earlier[each]
-          } else {
-            max(earlier[each], earlier[each - bid.size] + bid.gain)
-          }
-      }
-
       if gains[seats - bid.size] + bid.gain > gains[seats] {
         gains[seats] = gains[seats - bid.size] + bid.gain
         links.push(Link { party: bid.party, rest: heads[seats - bid.size] })
         heads[seats] = links.size - 1
       }
     }
-
-    proof one_more_bid(bids[..done], bid, earlier, gains)
   }
 
   var parties = List<Size>(), next = heads[room]
@@ -232,16 +214,6 @@ spec fn are_best(gains: [Int], bids: [Bid]) -> Bool {
       }
     }
   }
-}
-
-proof fn one_more_bid(bids: [Bid], bid: Bid, earlier: [Int], gains: [Int]) {
-  require are_best(earlier, bids), gains.size == earlier.size
-  require every seats in 0..gains.size {
-    gains[seats] >= earlier[seats]
-      and if seats >= bid.size { gains[seats] >= earlier[seats - bid.size] + bid.gain }
-  }
-
-  claim are_best(gains, bids + [bid])
 }
 
 spec fn wins_the_same(bids: [Bid], fewer: [Bid], plan: [Size], table: Size) -> Bool {

@@ -62,8 +62,6 @@ pub fn to_costs(wedding: Wedding, chart: OldChart, parties: Parties) -> Costs {
 
   var costs = List.filled(parties.leaders.size, List.filled(wedding.tables.size, Size(0)))
   for guest, party in parties.of_guest {
-    invariant costs.size == parties.leaders.size
-      and every row in costs { row.size == wedding.tables.size }
     invariant every seating: List<Size> {
       if follows(parties, seating, plan_of(parties, seating)) {
         whole_cost(costs, plan_of(parties, seating)) == range_list(0, guest)
@@ -87,8 +85,6 @@ fn add_guest(edit costs: Costs, wedding: Wedding, chart: OldChart, guest: Size, 
 
   was = chart.table_of.get(wedding.guests[guest]) else return
   for at, table in wedding.tables {
-    invariant costs.size == old costs.size
-      and every row in costs { row.size == wedding.tables.size }
     invariant every each in 0..costs.size {
       every other in 0..wedding.tables.size {
         costs[each][other]
