@@ -9,6 +9,7 @@ pub table Keyword | has_label: Bool | example: Str {
   table           | true            | "table Garden: 8, near exit"
   household       | true            | "household Lee: Ann Lee, Bob Lee"
   guests          | false           | "guests: Ann, Bob"
+  declined        | false           | "declined: Ann, Bob"
   together        | false           | "together: Ann, Bob"
   apart           | false           | "apart: Ann, Bob"
   needs           | true            | "needs near exit: Ann"

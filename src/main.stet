@@ -16,6 +16,7 @@ import ./wedding_file { Mistakes, WeddingFile }
 //   apart: Cy, Di
 //   needs wheelchair space: Bob Lee
 //   at Garden: Cy
+//   declined: Di
 data Options {
   file: cli.FileOrDash,
   keep: cli.FileOrDash?,       // an earlier chart, to move as few guests from as possible

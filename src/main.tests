@@ -192,6 +192,7 @@ test "a file that can't be used exits with 2" with scenarios {
 test "the help shows the file's layout, and a bad command line exits with 2" with scenarios {
   with_tool(() => {
     expect run_command("--help").stdout.contains("household Lee: Ann Lee, Bob Lee")
+    expect run_command("--help").stdout.contains("declined: Di")
     expect run_command("").exit_code == 2
     expect run_command("plan --time-limit soon").exit_code == 2
   })
@@ -454,4 +455,125 @@ test "a conflict is named as it is without an old chart" with scenarios {
       table Garden has 4 seats
 
     """)
+}
+
+fn expect_answer(wedding: Str, exit_code: u8, stdout: Str) {
+  with_tool(() => {
+    expect run_command("-", input: wedding) == CommandResult { exit_code, stdout }
+  })
+}
+
+test "declined guests take no seats, and what's left of a household keeps its label"
+    with scenarios {
+  wedding = """
+    declined: ann, Eve
+    table Garden: 3
+    table Window: 1
+    household Lee: Ann, Bob, Cy, Di
+    household Ng: Eve, Fay
+    household Ruiz: Ivo, Jo
+    guests: Gus
+    declined: Fay, Ivo, GUS
+    """
+  expect_answer(wedding, 0, """
+    Table Garden: 3 of 3 seats
+      Lee: Bob, Cy, Di
+
+    Table Window: 1 of 1 seat
+      Ruiz: Jo
+
+    """)
+}
+
+test "requests about a declined guest ask for nothing" with scenarios {
+  wedding = """
+    table Garden: 2
+    table Window: 1
+    household Lee: Ann, Bob
+    guests: Cy, Di
+    needs ramp: Ann
+    at Window: Ann
+    together: Ann, Di
+    apart: Ann, Cy
+    together: Bob, Cy
+    declined: Ann
+    """
+  expect_answer(wedding, 0, """
+    Table Garden: 2 of 2 seats
+      Lee: Bob
+      Cy
+
+    Table Window: 1 of 1 seat
+      Di
+
+    """)
+}
+
+test "a conflict leaves out declined guests and lapsed requests" with scenarios {
+  wedding = """
+    declined: Ann
+    table Garden: 4
+    table Window: 4
+    household Lee: Ann, Bob, Cy
+    guests: Di
+    needs ramp: Ann
+    together: Bob, Di
+    apart: Cy, Di
+    """
+  expect_answer(wedding, 1, """
+    No seating is possible. Given the households and tables, these 2 requests can't all be met:
+
+      line 7: together: Bob, Di
+      line 8: apart: Cy, Di
+
+    Drop any one, and the rest of these can be met. Other conflicts may remain.
+
+    Bear in mind:
+      household Lee: Bob, Cy
+
+    """)
+}
+
+test "a declined guest counts in no total" with scenarios {
+  wedding = """
+    table Garden: 2
+    household Lee: Ann, Bob
+    guests: Cy, Di
+    declined: Bob
+    """
+  expect_answer(wedding, 1, """
+    No seating is possible, even with no requests.
+    The tables have 2 seats for 3 guests.
+
+    """)
+}
+
+test "a conflict quotes a request whole, even if one of its guests has declined" with scenarios {
+  wedding = """
+    table Garden: 4
+    household Lee: Ann, Bob
+    guests: Cy
+    needs ramp: Ann, Cy
+    declined: Ann
+    """
+  expect_answer(wedding, 1, """
+    No seating is possible. Given the households and tables, this request can't be met:
+
+      line 4: needs ramp: Ann, Cy
+
+    Bear in mind:
+      "ramp" is at no table
+
+    """)
+}
+
+test "a mistake about declined guests exits with 2" with scenarios {
+  with_tool(() => {
+    write_file("x", "table Garden: 4\nguests: Ann, Bob, Cy\ndeclined: Ann\ndeclined: Bob, ann\n")
+    expect run_command("x") == refusal("seater: x:4: \"ann\" has already declined, on line 3\n")
+    write_file("x", "table Garden: 4\nguests: Ann, Bob\nat Terrace: Ann\ndeclined: Ann\n")
+    expect run_command("x") == refusal("seater: x:3: there's no table named \"Terrace\"\n")
+    write_file("x", "table Garden: 4\nguests: Ann, Bob\ndeclined: Ann, Bob\n")
+    expect run_command("x") == refusal("seater: x: there are no guests\n")
+  })
 }

@@ -1,7 +1,7 @@
 // A wedding, and what it means for a seating to work. Every other claim is stated in these terms.
 //
 // A guest or a table is known by its position in the wedding's list. A seating is a list that has
-// each guest's table.
+// each guest's table. Someone who has declined isn't a guest, and is in no household or request.
 
 pub data Wedding { guests: List<Text>, households: List<Household>, tables: List<Table> }
 pub data Household { name: Text, members: List<Size> }

@@ -18,7 +18,7 @@ pub fn parse(text: Str) -> WeddingFile {
   claim if succeeds { has_separate_households(result.wedding) }
 
   split = file_lines.split(text)
-  var reader = Reader {}, mistakes = copy split.mistakes
+  var reader = Reader { declined: first_declines(split.lines) }, mistakes = copy split.mistakes
   for at, line in split.lines {
     invariant if mistakes.is_empty() {
       split.mistakes.is_empty() and has_read(reader, split.lines[..at])
@@ -39,7 +39,10 @@ pub fn parse(text: Str) -> WeddingFile {
     }
 
     {
-      if reader.wish(line) is some(wish) { requests.push(reader.request(wish, line)) }
+      if line.keyword is :declined { reader.check_declined(line) }
+      if reader.wish(line) is some(wish) and reader.request(wish, line) is some(request) {
+        requests.push(request)
+      }
     } catch mistake {
       mistakes.push(mistake)
     }
@@ -49,16 +52,31 @@ pub fn parse(text: Str) -> WeddingFile {
   WeddingFile { wedding: reader.wedding, requests }
 }
 
+// The first line that declines each name, by `name_key`.
+fn first_declines(lines: [Line]) -> Map<Text, Int> {
+  var declined = Map<Text, Int>()
+  for line in lines {
+    if line.keyword is not :declined { continue }
+    for name in line.items { _ = declined.get_or_insert(name_key(name), line.number) }
+  }
+
+  declined
+}
+
 // The wedding so far, and its names by `name_key`.
 type Reader {
+  declined: Map<Text, Int>,
   wedding: Wedding = Wedding { guests: [], households: [], tables: [] },
-  guests: Map<Text, Known> = Map(),
+  guests: Map<Text, Invited> = Map(),
   tables: Map<Text, Known> = Map(),
   household_lines: Map<Text, Int> = Map(),
   features: Map<Text, Text> = Map(),
 }
 
 type Known { position: Size, line: Int }
+
+// A guest who has declined has no position.
+type Invited { position: Size?, line: Int }
 
 spec fn has_read(reader: Reader, lines: [Line]) -> Bool {
   has_the_guests(lines, reader.wedding.guests)
@@ -72,8 +90,9 @@ spec fn has_read(reader: Reader, lines: [Line]) -> Bool {
 
 spec fn knows_its_guests(reader: Reader) -> Bool {
   (every key, known in reader.guests {
-    known.position < reader.wedding.guests.size
-      and name_key(reader.wedding.guests[known.position]) == key
+    if known.position is some(at) {
+      at < reader.wedding.guests.size and name_key(reader.wedding.guests[at]) == key
+    }
   })
     and every at, name in reader.wedding.guests {
       reader.guests.get(name_key(name)) is some(known) and known.position == at
@@ -97,7 +116,7 @@ spec fn knows_its_tables(reader: Reader) -> Bool {
     }
 }
 
-// A request has to wait until all of the guests and tables are known.
+// A request or a `declined` line can't be checked until all of the guests and tables are known.
 fn Reader.add(edit self, line: Line) {
   claim every lines: List<Line> {
     if succeeds and has_read(old self, lines) { has_read(self, lines + [line]) }
@@ -108,7 +127,7 @@ fn Reader.add(edit self, line: Line) {
     :household => @add_household(line)
     :guests => _ = @add_guests(line)
     :needs => _ = @feature(line.label)
-    :together | :apart | :at => {}
+    :declined | :together | :apart | :at => {}
   }
 }
 
@@ -153,14 +172,16 @@ fn Reader.add_household(edit self, line: Line) {
   first = @household_lines.get_or_insert(name_key(line.label), line.number)
   if first != line.number { fail repeated_label(line, first) }
   members = @add_guests(line)
-  @wedding.households.push(Household { name: line.label, members })
+  if not members.is_empty() {
+    @wedding.households.push(Household { name: line.label, members })
+  }
 }
 
 fn repeated_label(line: Line, first: Int) -> Mistake {
   line.mistake("{line.keyword.name} \"{line.label}\" is already on line {first}")
 }
 
-// Returns the new guests' positions.
+// Returns the positions of those who are coming.
 fn Reader.add_guests(edit self, line: Line) -> List<Size> {
   claim if succeeds and knows_its_guests(old self) { knows_its_guests(self) }
   claim if succeeds {
@@ -176,8 +197,13 @@ fn Reader.add_guests(edit self, line: Line) -> List<Size> {
       fail line.mistake("there's already a guest named \"{name}\", on line {known.line}")
     }
 
+    if @declined.has(key) {
+      @guests[key] = Invited { position: none, line: line.number }
+      continue
+    }
+
     position = @wedding.guests.size
-    @guests[key] = Known { position, line: line.number }
+    @guests[key] = Invited { position, line: line.number }
     @wedding.guests.push(name)
     added.push(position)
   }
@@ -203,7 +229,7 @@ fn Reader.wish(self, line: Line) -> Wish? {
     :apart => :apart
     :needs => :needs(@features[name_key(line.label)])
     :at => :at(@table_named(line))
-    :table | :household | :guests => none
+    :table | :household | :guests | :declined => none
   }
 }
 
@@ -213,21 +239,44 @@ fn Reader.table_named(self, line: Line) -> Size {
   known.position
 }
 
-fn Reader.request(self, wish: Wish, line: Line) -> Request {
-  claim if succeeds and knows_its_guests(self) and says_wish(line, wish, @wedding.tables) {
-    is_request(line, result, @wedding)
+// Returns none if the request has lapsed, because too few of its guests are coming.
+fn Reader.request(self, wish: Wish, line: Line) -> Request? {
+  claim if succeeds
+      and result is some(request)
+      and knows_its_guests(self)
+      and says_wish(line, wish, @wedding.tables) {
+    is_request(line, request, @wedding)
   }
 
-  var guests = Set<Size>()
-  for name in line.items {
-    known = @guests.get(name_key(name)) else fail line.mistake("there's no guest named \"{name}\"")
-
-    if not guests.add(known.position) { fail line.mistake("\"{name}\" is named twice") }
-  }
-
-  if wish is :together | :apart and guests.size < 2 {
+  guests = @guests_named(line)
+  fewest = if wish is :together | :apart { 2 } else { 1 }
+  if line.items.size < fewest {
     fail line.mistake("\"{line.keyword.name}\" needs at least two guests")
   }
 
-  Request { wish, guests: guests.keys(), line: line.number, text: line.text }
+  if guests.size < fewest { return none }
+  Request { wish, guests, line: line.number, text: line.text }
+}
+
+// Checks all of the line's names, and returns the positions of those who are coming.
+fn Reader.guests_named(self, line: Line) -> List<Size> {
+  var named = Set<Text>(), coming = List<Size>()
+  for name in line.items {
+    key = name_key(name)
+    known = @guests.get(key) else fail line.mistake("there's no guest named \"{name}\"")
+    if not named.add(key) { fail line.mistake("\"{name}\" is named twice") }
+    if known.position is some(position) { coming.push(position) }
+  }
+
+  coming
+}
+
+fn Reader.check_declined(self, line: Line) {
+  _ = @guests_named(line)
+  for name in line.items {
+    first = @declined[name_key(name)]
+    if first != line.number {
+      fail line.mistake("\"{name}\" has already declined, on line {first}")
+    }
+  }
 }

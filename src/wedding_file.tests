@@ -142,8 +142,9 @@ test "a name keeps the joiners and selectors that it's spelled with" {
 }
 
 test "a line of the wrong form is shown the right one" {
-  expect mistakes_in("seat Ann: 1")
-    == ["1: a line has to begin with one of: table, household, guests, together, apart, needs, at"]
+  expect mistakes_in("seat Ann: 1") == [
+    "1: a line has to begin with one of: table, household, guests, declined, together, apart, needs, at",
+  ]
   expect mistakes_in(each("table: 8", "table 1", "table 1:"))
     == ["1: expected a line like \"table Garden: 8, near exit\""]
   expect mistakes_in(each("guests Lee: Ann", "guests: Ann,, Bob", "guests: Ann guests: Bob"))
@@ -290,6 +291,62 @@ test "an `at` line names one known table, which may come later in the file" {
     == ["3: there's no table named \"Terrace\"", "4: there's no guest named \"Al\""]
   expect mistakes_in("at: Ann") == ["1: expected a line like \"at Garden: Ann, Bob\""]
   expect mistakes_in("at 1, 2: Ann") == ["1: name only one before the colon, with a line for each"]
+}
+
+test "a request still binds those of its guests who haven't declined" {
+  head = each("together", "apart", "needs ramp", "at 1")
+  file = parse("table 1: 2\nguests: Bob, Ann, Cy\n{head}: Cy, Ann, Bob\ndeclined: Ann")
+  expect file.wedding.guests == ["Bob", "Cy"]
+  expect file.requests.map(request => (request.guests, request.text))
+    == [([1, 0], "{head}: Cy, Ann, Bob")]
+}
+
+test "a request lapses when it has nothing left to ask" {
+  line = each("needs ramp: Ann", "at 1: Ann, Di", "together: Ann, Cy", "apart: Ann, Cy, Di")
+  expect parse("table 1: 2\nguests: Ann, Cy, Di\n{line}\ndeclined: Ann, Di").requests == []
+}
+
+test "a lapsed request's mistakes are still refused" {
+  expect mistakes_in("""
+    guests: Ann, Bob
+    apart: Ann, Rob
+    at Terrace: Ann
+    needs ramp: Ann, ann
+    together: Ann
+    declined: Ann
+    """)
+    == [
+      "2: there's no guest named \"Rob\"",
+      "3: there's no table named \"Terrace\"",
+      "4: \"ann\" is named twice",
+      "5: \"together\" needs at least two guests",
+    ]
+}
+
+test "a `declined` line names known guests, who haven't declined already" {
+  expect mistakes_in("""
+    declined: Ann
+    guests: Ann, Bob, Cy
+    declined: Rob
+    apart: Al, Cy
+    declined: Cy, cy
+    declined: Bob, ANN
+    """)
+    == [
+      "3: there's no guest named \"Rob\"",
+      "4: there's no guest named \"Al\"",
+      "5: \"cy\" is named twice",
+      "6: \"ANN\" has already declined, on line 1",
+    ]
+  expect mistakes_in(each("declined:", "declined Lee: Ann"))
+    == ["1: expected a line like \"declined: Ann, Bob\""]
+}
+
+test "the names of a declined guest and of an emptied household are still taken" {
+  expect mistakes_in("declined: Ann\nhousehold L: Ann\nhousehold L: Bob\nguests: ANN") == [
+    "3: household \"L\" is already on line 2",
+    "4: there's already a guest named \"ANN\", on line 2",
+  ]
 }
 
 test "a damaged file is refused, or only refers to guests that it has" (at: u16, byte: u8?) {
