@@ -13,7 +13,7 @@ pub data OldChart { table_of: Map<Text, Text> }
 // Fails with the first mistake on each line that has one. Returns none if there are no tables.
 pub fn parse(text: Str, wedding: Wedding) -> OldChart? {
   var reader = Reader {
-    guests: Names("guest", wedding.guests),
+    guests: Names("guest", wedding.declined + wedding.guests),
     tables: Names("table", wedding.tables.map(table => table.name)),
   }
 

@@ -33,6 +33,10 @@ test "guests come in the chart's order, and names are spelled as the wedding spe
     == ["Bob at Bride's", "Ann Lee at Bride's", "ZED at Bride's", "Cy at Band", "Di & Ed at Band"]
 }
 
+test "a declined guest is spelled as the guest list spells them" {
+  expect places_in("Table 1:\n  ann lee", "{plan}\ndeclined: ANN LEE") == ["Ann Lee at 1"]
+}
+
 test "an editor's marks, spaces and line endings change nothing" {
   indent = each(" ", "\t", "\u{A0}", "\u{200E}  ")
   expect places_in("\u{FEFF}Table  Garden :\r\n \t\r\n{indent}Cy \r\n") == ["Cy at Garden"]

@@ -577,3 +577,38 @@ test "a mistake about declined guests exits with 2" with scenarios {
     expect run_command("x") == refusal("seater: x: there are no guests\n")
   })
 }
+
+test "a declined guest is listed as gone, if the old chart has them" with scenarios {
+  wedding = """
+    table Garden: 3
+    table Window: 2
+    household Lee: Ann Lee, Bob Lee
+    guests: Cy, Di, Eve, Fay, Gus
+    at Garden: Ann Lee
+    declined: Gus, ANN LEE
+    """
+  old_chart = """
+    Table Garden: 3 of 3 seats
+      Lee: ann lee, Bob Lee
+      Cy
+
+    Table Window: 2 of 2 seats
+      Di
+      Eve
+    """
+  expect_kept(wedding, old_chart, 0, """
+    Table Garden: 3 of 3 seats
+      Lee: Bob Lee
+      Cy
+      Fay
+
+    Table Window: 2 of 2 seats
+      Di
+      Eve
+
+    Changes: 0 guests moved, the fewest possible.
+      Fay: new, at Garden
+      Ann Lee: gone, was at Garden
+
+    """)
+}

@@ -1,9 +1,16 @@
 // A wedding, and what it means for a seating to work. Every other claim is stated in these terms.
 //
 // A guest or a table is known by its position in the wedding's list. A seating is a list that has
-// each guest's table. Someone who has declined isn't a guest, and is in no household or request.
+// each guest's table.
 
-pub data Wedding { guests: List<Text>, households: List<Household>, tables: List<Table> }
+// Those who have declined are only in `declined`, and not in `guests`, a household or a request.
+pub data Wedding {
+  guests: List<Text>,
+  households: List<Household>,
+  tables: List<Table>,
+  declined: List<Text> = [],
+}
+
 pub data Household { name: Text, members: List<Size> }
 pub data Table { name: Text, seats: Size, features: List<Text> }
 

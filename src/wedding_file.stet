@@ -199,6 +199,7 @@ fn Reader.add_guests(edit self, line: Line) -> List<Size> {
 
     if @declined.has(key) {
       @guests[key] = Invited { position: none, line: line.number }
+      @wedding.declined.push(name)
       continue
     }
 
