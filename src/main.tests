@@ -3,7 +3,10 @@ import random
 import system { FakeDisk, FakeEnv, FakeStdin, FakeStdout }
 import server/scenarios { CommandResult, run_command, write_file }
 import ./conflict { Conflict }
-import ./model { has_seating, random_chart, random_requests, random_wedding, with_odd_tables }
+import ./model {
+  has_seating, random_chart, random_declines, random_requests, random_wedding, with_odd_tables,
+  without_guests,
+}
 import ./printout { expect_good_changes, expect_good_chart, expect_true_conflict }
 import ./ticking { TickingClock }
 import ./typist { type_chart, type_out, with_awkward_names }
@@ -611,4 +614,33 @@ test "a declined guest is listed as gone, if the old chart has them" with scenar
       Ann Lee: gone, was at Garden
 
     """)
+}
+
+test "what's printed is true of those who haven't declined" (seed: u32) with scenarios {
+  with_tool(() => {
+    var rng = random.new(seed)
+    for _ in 0..4 {
+      var invited = with_awkward_names(edit rng, random_wedding(edit rng))
+      declined = random_declines(edit rng, edit invited)
+      typed = type_out(edit rng, invited, random_requests(edit rng, invited), declined)
+      (wedding, requests) = without_guests(invited, typed.requests, declined)
+      old_chart = random_chart(edit rng, invited)
+      write_file("wedding", typed.text)
+      fresh = run_command("wedding")
+      kept = run_command("wedding --keep -", input: type_chart(edit rng, invited, old_chart))
+      if wedding.guests.is_empty() {
+        expect fresh == refusal("seater: wedding: there are no guests\n") and kept == fresh
+      } else if has_seating(wedding, requests) {
+        expect fresh.exit_code == 0 and kept.exit_code == 0
+        expect_good_chart(wedding, requests, fresh.stdout)
+        expect_good_changes(wedding, requests, old_chart, kept.stdout, is_fewest: true)
+      } else {
+        expect fresh.exit_code == 1 and kept == fresh
+        expect_true_conflict(wedding, requests, fresh.stdout, is_trimmed: true)
+
+        // The cancellations didn't spoil a wedding that could have been seated.
+        expect not has_seating(invited, typed.requests)
+      }
+    }
+  })
 }

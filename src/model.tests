@@ -67,6 +67,43 @@ pub fn random_requests(edit rng: random.Rng, wedding: Wedding) -> List<Request> 
   requests
 }
 
+// Returns the names of some guests, or now and then all of them. Most take a seat away with them,
+// so that the room is still tight.
+pub fn random_declines(edit rng: random.Rng, edit wedding: Wedding) -> List<Text> {
+  share = if rng.chance(0.8) { 0.25 } else { 0.7 }
+  declined = wedding.guests.filter(_ => rng.chance(share))
+  for _ in declined {
+    edit table = wedding.tables[rng.below(wedding.tables.size)]
+    if table.seats > 0 and rng.chance(0.7) { table.seats -= 1 }
+  }
+
+  declined
+}
+
+// What's left if these names are deleted wherever they appear.
+pub fn without_guests(
+  wedding: Wedding,
+  requests: [Request],
+  declined: [Text],
+) -> (Wedding, List<Request>) {
+  guests = wedding.guests.filter(name => not declined.has(name))
+  households = wedding.households
+    .map(each => Household { ..each, members: positions_in(guests, wedding, each.members) })
+    .filter(each => not each.members.is_empty())
+  left = requests
+    .map(each => Request { ..each, guests: positions_in(guests, wedding, each.guests) })
+    .filter(each => match each.wish {
+      :together | :apart => each.guests.size >= 2
+      :needs(_) | :at(_) => each.guests.size >= 1
+    })
+
+  (Wedding { guests, households, tables: wedding.tables, declined }, left)
+}
+
+fn positions_in(names: [Text], wedding: Wedding, guests: [Size]) -> List<Size> {
+  guests.filter_map(guest => names.find(wedding.guests[guest]))
+}
+
 // It may split households and overfill tables, lack some guests, and have a guest or a table that's
 // gone.
 pub fn random_chart(edit rng: random.Rng, wedding: Wedding) -> OldChart {

@@ -114,7 +114,8 @@ fn expect_true_lack_of_room(wedding: Wedding, printed: Str) {
   total = wedding.tables.sum(table => table.seats)
   expect printed.contains("There are enough seats") == (total >= wedding.guests.size)
   if total < wedding.guests.size {
-    expect printed.contains("The tables have {seats(total)} for {wedding.guests.size} guests.")
+    guests = if wedding.guests.size == 1 { "1 guest" } else { "{wedding.guests.size} guests" }
+    expect printed.contains("The tables have {seats(total)} for {guests}.")
     return
   }
 

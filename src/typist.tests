@@ -31,11 +31,20 @@ pub data Typed { text: Text, requests: List<Request> }
 
 // Mixes the lines of tables, guests and requests, but keeps each kind in its order. So each
 // household's members have to be next to each other in the guest list.
-pub fn type_out(edit rng: random.Rng, wedding: Wedding, requests: [Request]) -> Typed {
+pub fn type_out(
+  edit rng: random.Rng,
+  wedding: Wedding,
+  requests: [Request],
+  declined: [Text] = [],
+) -> Typed {
   var typist = Typist { rng: random.new(rng.next()) }, typed = List<Request>()
-  var tables = 0, guests = 0
-  while tables < wedding.tables.size or guests < wedding.guests.size or typed.size < requests.size {
-    match rng.below(4) {
+  var tables = 0, guests = 0, to_decline = copy declined
+  rng.shuffle(edit to_decline)
+  while tables < wedding.tables.size
+      or guests < wedding.guests.size
+      or typed.size < requests.size
+      or not to_decline.is_empty() {
+    match rng.below(5) {
       0 if tables < wedding.tables.size => {
         typist.table(wedding.tables[tables])
         tables += 1
@@ -43,6 +52,8 @@ pub fn type_out(edit rng: random.Rng, wedding: Wedding, requests: [Request]) -> 
       1 if guests < wedding.guests.size => guests += typist.guests(wedding, guests)
       2 if typed.size < requests.size => typed.push(typist.request(wedding, requests[typed.size]))
       3 if rng.chance(0.2) => typist.filler()
+      4 if not to_decline.is_empty() =>
+        typist.declined(to_decline.split_off(rng.below(to_decline.size)))
       else => {}
     }
   }
@@ -112,6 +123,10 @@ fn Typist.guests(edit self, wedding: Wedding, first: Int) -> Int {
   count = @rng.between(1, (starts.min() else wedding.guests.size) - first)
   _ = @line(@respell("guests"), wedding.guests[first..first + count])
   count
+}
+
+fn Typist.declined(edit self, guests: [Text]) {
+  _ = @line(@respell("declined"), guests.map(name => @respell(name)))
 }
 
 fn Typist.request(edit self, wedding: Wedding, request: Request) -> Request {

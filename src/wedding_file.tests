@@ -1,6 +1,6 @@
 import printf
 import random
-import ./model { random_requests, random_wedding }
+import ./model { random_declines, random_requests, random_wedding, without_guests }
 import ./typist { type_out, with_awkward_names }
 
 const every_kind = """
@@ -45,6 +45,17 @@ test "every table, seat, guest and request is read as it was written" (seed: u32
     for edit table in wedding.tables { table.seats = rng.below(1 << rng.below(56)) }
     typed = type_out(edit rng, wedding, random_requests(edit rng, wedding))
     expect parse(typed.text) == WeddingFile { wedding, requests: typed.requests }
+  }
+}
+
+test "declining guests is like deleting their names, wherever the lines are" (seed: u32) {
+  var rng = random.new(seed)
+  for _ in 0..10 {
+    var invited = with_awkward_names(edit rng, random_wedding(edit rng))
+    declined = random_declines(edit rng, edit invited)
+    typed = type_out(edit rng, invited, random_requests(edit rng, invited), declined)
+    (wedding, requests) = without_guests(invited, typed.requests, declined)
+    expect parse(typed.text) == WeddingFile { wedding, requests }
   }
 }
 

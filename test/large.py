@@ -252,6 +252,21 @@ del wedding.requests[500:]
 change_late(wedding, 3)
 assert wedding.expect_changes(wedding.hidden, limit="10s")[1] < 60
 
+# When a quarter of the guests decline, the rest are seated, and nobody has to move.
+wedding = full_wedding(2000)
+declined = set(random.Random(1).sample(sorted(wedding.hidden), 500))
+wedding.requests += [f"declined: {guest.lower()}" for guest in sorted(declined)]
+fresh, kept = wedding.run(wedding.requests), wedding.run_keeping(wedding.hidden, limit="5m")
+assert fresh.returncode == 0 and kept.returncode == 0, (fresh, kept)
+wedding.households = [[g for g in members if g not in declined] for members in wedding.households]
+wedding.households = [members for members in wedding.households if members]
+requests = [line for line in wedding.requests[:-500] if declined.isdisjoint(re.findall(r"G\d+", line))]
+wedding.judge_chart(requests, fresh.stdout)
+chart, changes = kept.stdout.split("\n\nChanges: 0 guests moved, the fewest possible.\n")
+wedding.judge_chart(requests, chart)
+gone = [f"  {guest}: gone, was at {table}" for guest, table in wedding.hidden.items() if guest in declined]
+assert changes.splitlines() == gone, changes
+
 # Late requests that conflict get the same answer as they do with no old chart.
 wedding = full_wedding(300)
 wedding.requests += ["at T0: G0", "at T0: G150", "apart: G0, G150"]
