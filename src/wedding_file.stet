@@ -1,8 +1,9 @@
 // Reads a wedding file, whose lines may come in any order. README.md describes them.
 import ./file_lines { Line, Mistake, name_key, parse_seats, starts_with_digit }
 import ./file_meaning {
-  has_the_guests, has_the_households, has_the_requests, has_the_tables, is_faithful, is_request,
-  is_table, says_wish,
+  are_invited, are_the_positions, asks_something, coming, declines, has_known_names, has_name,
+  has_the_guests, has_the_households, has_the_requests, has_the_tables, have_different_names,
+  is_faithful, is_request, is_table, nobody_is_left_out, not_coming, says_wish,
 }
 import ./wedding { Household, Request, Table, Wedding, Wish, has_separate_households }
 
@@ -17,14 +18,36 @@ pub fn parse(text: Str) -> WeddingFile {
 
   claim if succeeds { has_separate_households(result.wedding) }
 
+  // No seat goes to someone who has declined, and nobody else is left out.
+  claim if succeeds {
+    every line in file_lines.split(text).lines {
+      if line.keyword is :declined {
+        every name in line.items { not has_name(result.wedding.guests, name) }
+      }
+    }
+  }
+
+  claim if succeeds {
+    lines = file_lines.split(text).lines
+    every line in lines {
+      if line.keyword is :guests | :household {
+        every name in line.items {
+          result.wedding.guests.has(name) or declines(lines, name_key(name))
+        }
+      }
+    }
+  }
+
   split = file_lines.split(text)
   var reader = Reader { declined: first_declines(split.lines) }, mistakes = copy split.mistakes
   for at, line in split.lines {
     invariant if mistakes.is_empty() {
-      split.mistakes.is_empty() and has_read(reader, split.lines[..at])
+      split.mistakes.is_empty() and has_read(reader, split.lines[..at], split.lines)
     }
 
     reader.add(line) catch mistake { mistakes.push(mistake) }
+    prove if mistakes.is_empty() { has_read(reader, split.lines[..at] + [line], split.lines) }
+    prove identical(split.lines[..at + 1], split.lines[..at] + [line])
   }
 
   // The guests on a line that has a mistake may be missing, so don't go on to call them unknown.
@@ -32,10 +55,27 @@ pub fn parse(text: Str) -> WeddingFile {
     fail Mistakes { all: mistakes.sorted_by(mistake => mistake.line) }
   }
 
+  prove has_read(reader, split.lines, split.lines)
+  prove are_the_declines(reader.declined, split.lines)
+      and knows_its_guests(reader)
+      and knows_its_features(reader)
+      and knows_its_tables(reader) by {
+    unfold has_read(reader, split.lines, split.lines)
+  }
+
+  prove has_the_guests(split.lines, split.lines, reader.wedding)
+      and has_the_households(
+        split.lines, split.lines, reader.wedding.households, reader.wedding.guests,
+      )
+      and has_the_tables(split.lines, reader.wedding.tables) by {
+    unfold has_read(reader, split.lines, split.lines)
+  }
+
   var requests = List<Request>()
   for at, line in split.lines {
     invariant if mistakes.is_empty() {
-      has_the_requests(split.lines[..at], requests, reader.wedding)
+      has_the_requests(split.lines[..at], split.lines, requests, reader.wedding)
+        and every done in split.lines[..at] { has_known_names(done, reader.wedding) }
     }
 
     {
@@ -46,21 +86,40 @@ pub fn parse(text: Str) -> WeddingFile {
     } catch mistake {
       mistakes.push(mistake)
     }
+
+    prove if mistakes.is_empty() { has_known_names(line, reader.wedding) }
   }
 
   if not mistakes.is_empty() { fail Mistakes { all: mistakes } }
+  proof nobody_is_left_out(split.lines, split.lines)
   WeddingFile { wedding: reader.wedding, requests }
 }
 
 // The first line that declines each name, by `name_key`.
 fn first_declines(lines: [Line]) -> Map<Text, Int> {
+  claim are_the_declines(result, lines)
+
   var declined = Map<Text, Int>()
-  for line in lines {
+  for at, line in lines {
+    invariant are_the_declines(declined, lines[..at])
+
     if line.keyword is not :declined { continue }
-    for name in line.items { _ = declined.get_or_insert(name_key(name), line.number) }
+    for done, name in line.items {
+      invariant every key: Text {
+        declined.has(key)
+          == (declines(lines[..at], key)
+            or any each in line.items[..done] { name_key(each) == key })
+      }
+
+      _ = declined.get_or_insert(name_key(name), line.number)
+    }
   }
 
   declined
+}
+
+spec fn are_the_declines(declined: Map<Text, Int>, file: [Line]) -> Bool {
+  every key: Text { declined.has(key) == declines(file, key) }
 }
 
 // The wedding so far, and its names by `name_key`.
@@ -78,9 +137,11 @@ type Known { position: Size, line: Int }
 // A guest who has declined has no position.
 type Invited { position: Size?, line: Int }
 
-spec fn has_read(reader: Reader, lines: [Line]) -> Bool {
-  has_the_guests(lines, reader.wedding.guests)
-    and has_the_households(lines, reader.wedding.households, reader.wedding.guests)
+spec fn has_read(reader: Reader, lines: [Line], file: [Line]) -> Bool {
+  opaque
+  are_the_declines(reader.declined, file)
+    and has_the_guests(lines, file, reader.wedding)
+    and has_the_households(lines, file, reader.wedding.households, reader.wedding.guests)
     and has_separate_households(reader.wedding)
     and has_the_tables(lines, reader.wedding.tables)
     and knows_its_guests(reader)
@@ -90,13 +151,19 @@ spec fn has_read(reader: Reader, lines: [Line]) -> Bool {
 
 spec fn knows_its_guests(reader: Reader) -> Bool {
   (every key, known in reader.guests {
-    if known.position is some(at) {
-      at < reader.wedding.guests.size and name_key(reader.wedding.guests[at]) == key
+    match known.position {
+      some(at) => not reader.declined.has(key)
+        and at < reader.wedding.guests.size
+        and name_key(reader.wedding.guests[at]) == key
+      none => reader.declined.has(key)
+        and any name in reader.wedding.declined { name_key(name) == key }
     }
   })
-    and every at, name in reader.wedding.guests {
+    and (every at, name in reader.wedding.guests {
       reader.guests.get(name_key(name)) is some(known) and known.position == at
-    }
+    })
+    and (every name in reader.wedding.declined { reader.guests.has(name_key(name)) })
+    and have_different_names(reader.wedding.declined)
 }
 
 spec fn knows_its_features(reader: Reader) -> Bool {
@@ -118,8 +185,8 @@ spec fn knows_its_tables(reader: Reader) -> Bool {
 
 // A request or a `declined` line can't be checked until all of the guests and tables are known.
 fn Reader.add(edit self, line: Line) {
-  claim every lines: List<Line> {
-    if succeeds and has_read(old self, lines) { has_read(self, lines + [line]) }
+  claim every lines: List<Line>, file: List<Line> {
+    if succeeds and has_read(old self, lines, file) { has_read(self, lines + [line], file) }
   }
 
   match line.keyword {
@@ -169,6 +236,19 @@ fn has_split_seats(line: Line) -> Bool {
 fn is_number(text: Str) -> Bool { text.bytes.all(byte => byte.is_digit()) }
 
 fn Reader.add_household(edit self, line: Line) {
+  claim if succeeds and knows_its_guests(old self) { knows_its_guests(self) }
+  claim if succeeds and has_separate_households(old @wedding) { has_separate_households(@wedding) }
+  claim every lines: List<Line>, file: List<Line> {
+    if succeeds
+        and line.keyword is :household
+        and are_the_declines(@declined, file)
+        and has_the_guests(lines, file, old @wedding)
+        and has_the_households(lines, file, old @wedding.households, old @wedding.guests) {
+      has_the_guests(lines + [line], file, @wedding)
+        and has_the_households(lines + [line], file, @wedding.households, @wedding.guests)
+    }
+  }
+
   first = @household_lines.get_or_insert(name_key(line.label), line.number)
   if first != line.number { fail repeated_label(line, first) }
   members = @add_guests(line)
@@ -185,13 +265,26 @@ fn repeated_label(line: Line, first: Int) -> Mistake {
 fn Reader.add_guests(edit self, line: Line) -> List<Size> {
   claim if succeeds and knows_its_guests(old self) { knows_its_guests(self) }
   claim if succeeds {
-    @wedding.guests == old @wedding.guests + line.items
-      and result.size == line.items.size
+    @wedding.guests.size == old @wedding.guests.size + result.size
       and every at, position in result { position == old @wedding.guests.size + at }
   }
 
+  claim every file: List<Line> {
+    if succeeds and are_the_declines(@declined, file) {
+      @wedding.guests == old @wedding.guests + coming(line.items, file)
+        and @wedding.declined == old @wedding.declined + not_coming(line.items, file)
+    }
+  }
+
   var added = List<Size>()
-  for name in line.items {
+  for done, name in line.items {
+    invariant every file: List<Line> {
+      if are_the_declines(@declined, file) {
+        @wedding.guests == old @wedding.guests + coming(line.items[..done], file)
+          and @wedding.declined == old @wedding.declined + not_coming(line.items[..done], file)
+      }
+    }
+
     key = name_key(name)
     if @guests.get(key) is some(known) {
       fail line.mistake("there's already a guest named \"{name}\", on line {known.line}")
@@ -242,11 +335,15 @@ fn Reader.table_named(self, line: Line) -> Size {
 
 // Returns none if the request has lapsed, because too few of its guests are coming.
 fn Reader.request(self, wish: Wish, line: Line) -> Request? {
-  claim if succeeds
-      and result is some(request)
-      and knows_its_guests(self)
-      and says_wish(line, wish, @wedding.tables) {
-    is_request(line, request, @wedding)
+  claim if succeeds and knows_its_guests(self) { are_invited(line.items, @wedding) }
+  claim every file: List<Line> {
+    if succeeds
+        and knows_its_guests(self)
+        and are_the_declines(@declined, file)
+        and says_wish(line, wish, @wedding.tables) {
+      (result is not none) == asks_something(line, file)
+        and if result is some(request) { is_request(line, file, request, @wedding) }
+    }
   }
 
   guests = @guests_named(line)
@@ -261,18 +358,27 @@ fn Reader.request(self, wish: Wish, line: Line) -> Request? {
 
 // Checks all of the line's names, and returns the positions of those who are coming.
 fn Reader.guests_named(self, line: Line) -> List<Size> {
-  var named = Set<Text>(), coming = List<Size>()
+  claim if succeeds and knows_its_guests(self) { are_invited(line.items, @wedding) }
+  claim every file: List<Line> {
+    if succeeds and knows_its_guests(self) and are_the_declines(@declined, file) {
+      are_the_positions(result, coming(line.items, file), @wedding.guests)
+    }
+  }
+
+  var named = Set<Text>(), positions = List<Size>()
   for name in line.items {
     key = name_key(name)
     known = @guests.get(key) else fail line.mistake("there's no guest named \"{name}\"")
     if not named.add(key) { fail line.mistake("\"{name}\" is named twice") }
-    if known.position is some(position) { coming.push(position) }
+    if known.position is some(position) { positions.push(position) }
   }
 
-  coming
+  positions
 }
 
 fn Reader.check_declined(self, line: Line) {
+  claim if succeeds and knows_its_guests(self) { are_invited(line.items, @wedding) }
+
   _ = @guests_named(line)
   for name in line.items {
     first = @declined[name_key(name)]
