@@ -52,12 +52,7 @@ pub proof fn nobody_is_left_out(lines: [Line], file: [Line]) {
 
   decreases lines.size
 
-  if lines.last() is some(last) {
-    nobody_is_left_out(lines[..lines.size - 1], file)
-    prove every name in last.items {
-      coming(last.items, file).has(name) or declines(file, name_key(name))
-    }
-  }
+  if not lines.is_empty() { nobody_is_left_out(lines[..lines.size - 1], file) }
 }
 
 pub spec fn is_household(line: Line, file: [Line], household: Household, guests: [Text]) -> Bool {

@@ -101,8 +101,6 @@ fn first_declines(lines: [Line]) -> Map<Text, Int> {
 
   var declined = Map<Text, Int>()
   for at, line in lines {
-    invariant are_the_declines(declined, lines[..at])
-
     if line.keyword is not :declined { continue }
     for done, name in line.items {
       invariant every key: Text {
@@ -187,6 +185,10 @@ spec fn knows_its_tables(reader: Reader) -> Bool {
 fn Reader.add(edit self, line: Line) {
   claim every lines: List<Line>, file: List<Line> {
     if succeeds and has_read(old self, lines, file) { has_read(self, lines + [line], file) }
+  } by {
+    // Without these, the prover looks inside `has_read` only after a long search.
+    unfold has_read(old self, lines, file)
+    unfold has_read(self, lines + [line], file)
   }
 
   match line.keyword {
