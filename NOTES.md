@@ -37,7 +37,8 @@
   names an unknown guest, an unknown table or one guest twice, and a `together` or `apart` that names
   only one guest, even if the request has lapsed.
 - Declining an unknown guest is a mistake. So is declining a guest twice, which blames the later line.
-- Mistakes in the names on request and `declined` lines are only reported once the other lines are right.
+- Mistakes in the names on request and `declined` lines are only reported once the other lines are
+  right.
 - A declined guest counts in no total, and isn't shown in a chart or under "Bear in mind". The rest of
   their household keeps its label, even if only one is left. A household with nobody left isn't shown.
 - A request lapses once all of its guests have declined, or all but one for `together` and `apart`. A

@@ -186,7 +186,7 @@ fn Reader.add(edit self, line: Line) {
   claim every lines: List<Line>, file: List<Line> {
     if succeeds and has_read(old self, lines, file) { has_read(self, lines + [line], file) }
   } by {
-    // Without these, the prover looks inside `has_read` only after a long search.
+    // `has_read` is opaque, so that `parse` can use this claim whole.
     unfold has_read(old self, lines, file)
     unfold has_read(self, lines + [line], file)
   }
@@ -368,7 +368,14 @@ fn Reader.guests_named(self, line: Line) -> List<Size> {
   }
 
   var named = Set<Text>(), positions = List<Size>()
-  for name in line.items {
+  for done, name in line.items {
+    // The prover can do without this, but it takes far longer.
+    invariant every file: List<Line> {
+      if knows_its_guests(self) and are_the_declines(@declined, file) {
+        are_the_positions(positions, coming(line.items[..done], file), @wedding.guests)
+      }
+    }
+
     key = name_key(name)
     known = @guests.get(key) else fail line.mistake("there's no guest named \"{name}\"")
     if not named.add(key) { fail line.mistake("\"{name}\" is named twice") }
