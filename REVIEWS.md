@@ -30,7 +30,7 @@ swaps as `at` lines, it takes under 0.01 s.
 
 It isn't only this tidy room. With a limit of 3 s, 55 of about 1,860 generated late changes ended with
 exit 6, nearly all in weddings with such a line of hosts, and all but three moved most of the room. One
-that only took two seats from each of three tables, with 61 seats to spare beforehand, moved 231 of 251
+that only took two seats from each of three tables, and still left 61 to spare, moved 231 of 251
 guests at the default limit. It found a chart that moves 57 when given 5 minutes.
 
 ### For the owner to decide
