@@ -55,3 +55,71 @@ These follow README.md or NOTES.md, but could hurt a user.
    to 8, with 15 `needs` and `apart` lines, was undecided after 5 minutes. With 3,000 guests, 31 `needs
    ramp` lines for 30 seats weren't trimmed within 30 seconds, though README.md only warns of conflicts
    of hundreds of requests. Both said that time ran out.
+
+## 2027-01-06, a second look, at 140cc68
+
+**Tried**
+- About 13,000 weddings of up to 30 tables, mostly without `--keep`: tight packing, mixed table sizes,
+  groups of friends, scarce features, feuding families and a host for each table. Of these, 3,000 were
+  built from a known seating, and none of those was called impossible.
+- 4,000 late changes of kinds such as dropping, splitting, merging or renaming tables, and adding
+  families. All but three were settled within 3 s, and those within 16 s.
+- 1,645 weddings both with and without `--keep`. Every trimmed conflict was the same both ways.
+- Long banquet tables, and 3,000 guests who are all pinned or all apart. Nothing crashed.
+- 3,490 charts with odd names, fed back as the old chart. All were read back exactly, apart from the
+  11 in item 3 below.
+
+### Bug: a host for each table can stall a roomy wedding, even without `--keep`
+
+README.md says that a few hundred guests usually take well under a second, and warns of large households
+with hardly a spare seat. These two weddings have about 170 guests, no household of more than 4, many
+spare seats and one request. The last review's bug also has a line of hosts, but it needs `--keep`, and
+does give a chart.
+
+**A seating exists, but none is found.** There are 173 guests for 192 seats, and 26 hosts for 26 tables.
+
+    { for t in $(seq 26); do echo "table $t: $((t <= 5 ? 10 : t <= 13 ? 8 : 6))"; done
+      for h in $(seq 14); do echo "guests: Host$h"; done
+      for h in $(seq 15 26); do echo "household H$h: Host$h, Partner$h"; done
+      for f in $(seq 29); do echo "household F$f: A$f, B$f, C$f"; done
+      for f in $(seq 30 41); do echo "household F$f: A$f, B$f, C$f, D$f"; done
+      echo "apart: $(seq -f Host%g 26 | paste -sd,)"; } > w.txt
+    tmp/main w.txt
+
+The right answer is a chart. Put each host at the table with their number, and the families of 4 at
+tables 15 to 26. Tables 1 to 14 then have room for 32 families of 3, and there are only 29.
+
+The program says `The search ran out of time` and exits with 3, even with `--time-limit 5m`. Given 26
+more lines, from `at 1: Host1` to `at 26: Host26`, it prints a chart in under 0.01 s.
+
+**No seating exists, and it takes minutes to say so.** There are 172 guests for 216 seats.
+
+    { for t in $(seq 24); do echo "table $t: $((t % 2 ? 8 : 10))"; echo "guests: Host$t"; done
+      for f in $(seq 37); do echo "household F$f: A$f, B$f, C$f, D$f"; done
+      echo "apart: $(seq -f Host%g 24 | paste -sd,)"; } > w.txt
+    tmp/main w.txt
+
+The right answer names the `apart` line, and exits with 1. Every table has a host, so a table of 8 takes
+one family and a table of 10 takes two. That's room for 36 families, and there are 37.
+
+The program runs out of time after 30 s, and exits with 3. With a higher limit, it took 4 minutes in one
+run and 6 in another to name the line. With 30 tables and 46 families, it had no answer after 8 minutes.
+With one family fewer, or without the `apart` line, the wedding above is seated at once.
+
+The second kind is the commoner. Of 3,000 generated weddings with a line of hosts and 5% to 30% of
+their seats spare, 50 had no final answer after 1 s, all with tables of mixed sizes. The first kind
+turned up once, in the 3,000 that were built from a known seating.
+
+### For the owner to decide
+
+1. **Renaming tables scatters their guests.** Ann, Bob, Cy and Di sit at table 1, and Ed, Flo, Gus and Hal
+   at table 2. Rename the tables Rose and Lily, and `--keep` puts Bob, Di, Gus and Hal at Rose, under
+   `8 guests moved, the fewest possible`. That follows README.md, but a couple who name their tables late
+   lose their whole arrangement, unless they rename them in the old chart too. Should guests whose table
+   is gone stay together where they can?
+2. **A head count is read as a name.** `household Smith: 4` is one guest called 4, and `guests: Ann x2`
+   is one guest too. Both fit at a table of 2, with no warning. Should a name that's only a number be
+   refused?
+3. **Damaged names can make a chart unusable with `--keep`.** If one name has a control character where
+   another has U+FFFD, and they're otherwise alike, both are printed the same. That chart is then refused
+   for listing a guest or a table twice. A real file is unlikely to have this.
