@@ -644,3 +644,12 @@ test "what's printed is true of those who haven't declined" (seed: u32) with sce
     }
   })
 }
+
+test "a stray space before a heading in an old chart exits with 2" with scenarios {
+  with_tool(() => {
+    write_file("wedding", "table A: 4\ntable B: 4\nguests: Ann, Bob, Cy, Di\n")
+    write_file("x", "Table A: 2 of 4 seats\n  Ann\n  Bob\n\n Table B: 2 of 4 seats\n  Cy\n  Di\n")
+    expect run_command("wedding --keep x")
+      == refusal("seater: x:5: a table's heading can't be indented: remove the space before it\n")
+  })
+}
