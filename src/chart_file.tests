@@ -84,3 +84,26 @@ test "every chart that's printed is read back" (seed: u32) {
   for guest, at in seating { table_of[wedding.guests[guest]] = wedding.tables[at].name }
   expect parse(report(wedding, :seated(seating), 1m), wedding) == OldChart { table_of }
 }
+
+test "however a printed line is indented, each guest keeps their table or that line is blamed" (
+  seed: u32,
+) {
+  var rng = random.new(seed)
+  var wedding = with_awkward_names(edit rng, random_wedding(edit rng))
+  for edit table in wedding.tables { table.seats += rng.below(1 << rng.below(24)) }
+  :seated(seating) = solve(wedding, [], 1m) else return
+  printed = report(wedding, :seated(seating), 1m)
+  lines = printed.lines().map(line => Text(line))
+  for at, line in reverse lines {
+    for indent in [" ", "  ", "\t", "\u{A0}", "\u{3000}", "\u{200E} "] {
+      var typed = copy lines
+      typed[at] = "{indent}{line}"
+      chart = parse(typed.join("\n"), wedding) catch mistakes {
+        expect line.starts_with("Table ") and mistakes.all.map(mistake => mistake.line) == [at + 1]
+        continue
+      }
+
+      expect chart == parse(printed, wedding)
+    }
+  }
+}
