@@ -24,6 +24,7 @@
 11. The old chart never bends a household, a table's size or a request, and never makes a seating
     impossible.
 12. A declined guest never takes a seat, and is never the reason that no seating is possible.
+13. An indented heading in an old chart, as printed, never puts its guests at the table above.
 
 ## Other rules
 - A feature can't run out. A table with wheelchair space suits any number of guests who need it, and

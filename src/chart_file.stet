@@ -1,5 +1,6 @@
 // Reads a chart that the command printed earlier, and that may have been edited since.
 import printf
+import ./doubts { is_numeral }
 import ./file_lines {
   Mistake, name_key, refuse_inner_break, with_single_spaces, without_invisibles,
 }
@@ -34,21 +35,37 @@ fn Reader.add(edit self, number: Int, written: Str) {
   refuse_inner_break(number, written)
   line = with_single_spaces(written)
   if line.is_empty() { return }
-  if written.chars.first() is some(first) and first.is_space() {
-    @add_row(number, line)
-  } else {
+  if written.chars.first() is some(first) and not first.is_space() {
     @add_heading(number, line)
+  } else if split_heading(line) is some((_, rest)) and starts_with_count(rest) {
+    @add_heading(number, line)  // So that its rows aren't blamed too.
+    fail Mistake {
+      line: number,
+      message: "a table's heading can't be indented: remove the space before it",
+    }
+  } else {
+    @add_row(number, line)
   }
 }
 
+// Returns the table's name, and what follows the colon.
+fn split_heading(line: Str) -> (Str, Str)? {
+  (name, rest) = (try line.strip_prefix("Table ")).cut(':')
+  if name_key(name).is_empty() { return none }
+  (name.trim(), try rest)
+}
+
+// As in "2 of 4 seats" or "1 of 1 seat". Only this tells an indented heading from the row of a
+// household such as "Table Tennis".
+fn starts_with_count(text: Str) -> Bool {
+  [taken, "of", seats, noun, ..] = text.words().list() else return false
+  [taken, seats].all(count => count.split(',').all(is_numeral)) and noun.starts_with("seat")
+}
+
 fn Reader.add_heading(edit self, number: Int, line: Str) {
-  (head, rest) = line.cut(':')
-  name = head.trim_prefix("Table ").trim()
-  if not head.starts_with("Table ") or rest is none or name_key(name).is_empty() {
-    fail Mistake {
-      line: number,
-      message: "expected a line like \"Table Garden:\", or indented guests",
-    }
+  (name, _) = split_heading(line) else fail Mistake {
+    line: number,
+    message: "expected a line like \"Table Garden:\", or indented guests",
   }
 
   @table = @tables.add(number, name)

@@ -63,6 +63,15 @@ test "any other line is a mistake" {
     == ["1: there's an unusual line break here: save the file with LF or CR LF line endings"]
 }
 
+test "an indented line is only a heading if it has a table's name and a count" {
+  count = each("2 of 4 seats", "1 of 1 seat", "1,001 of 2,000 seats (ramp)", "2 of 4 seats, full")
+  expect mistakes_in("Table 1:\n Table 2: {count}")
+    == ["2: a table's heading can't be indented: remove the space before it"]
+  guest = each("Cy", "2 of 4", "Two of 4 seats", "2 of 4 Seatons")
+  expect places_in("Table 1:\n  Table Tennis: {guest}") == ["{guest} at 1"]
+  expect places_in("Table 1:\n  Lee: 2 of 4 seats") == ["2 of 4 seats at 1"]
+}
+
 test "no guest or table can be listed twice, even one that's gone" {
   expect mistakes_in("Table Band:\n  Cy\n  Zed, zed\nTable BAND:\n  Lee: Bob, cy") == [
     "3: guest \"zed\" is already on line 3",

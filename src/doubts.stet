@@ -37,7 +37,7 @@ pub fn about_list(items: [Text]) -> Text? {
 const joined_comment =
   "this # may be a comment: put a space on each side, or end a name with it as in \"Guest #1\""
 
-fn is_numeral(text: Str) -> Bool { not text.is_empty() and text.chars.all(unicode.is_digit) }
+pub fn is_numeral(text: Str) -> Bool { not text.is_empty() and text.chars.all(unicode.is_digit) }
 
 fn has_open_bracket(item: Str) -> Bool { count_of(item, "([（") > count_of(item, ")]）") }
 
