@@ -653,3 +653,13 @@ test "a stray space before a heading in an old chart exits with 2" with scenario
       == refusal("seater: x:5: a table's heading can't be indented: remove the space before it\n")
   })
 }
+
+test "a head count exits with 2" with scenarios {
+  with_tool(() => {
+    advice = "may be a head count: name each guest, with commas between them"
+    write_file("x", "table A: 2\nhousehold Smith: 4\n")
+    expect run_command("x") == refusal("seater: x:2: \"4\" {advice}\n")
+    write_file("x", "table A: 3\nguests: Cy\nhousehold Lee: Ann, 2 kids\n")
+    expect run_command("x") == refusal("seater: x:3: \"2 kids\" {advice}\n")
+  })
+}
