@@ -22,10 +22,13 @@ fn any_wedding(edit rng: random.Rng) -> Wedding {
   with_awkward_names(edit rng, random_wedding(edit rng))
 }
 
+const characters: List<Char> =
+  List.filled_by(0x10000, code => code).filter_map(code => Char.of(u32(code)))
+
+const digits: List<Text> = characters.filter(unicode.is_digit).map(c => "{c}")
+
 // Every form of the comma and the semicolon, and their counterparts in other scripts.
-const list_marks: List<Text> = List
-  .filled_by(0x10000, code => code)
-  .filter_map(code => Char.of(u32(code)))
+const list_marks: List<Text> = characters
   .map(c => "{c}")
   .filter(mark => unicode.nfkc(mark) is "," | ";" | "、" | "،" | "؛" | "፣" | "፤")
 
@@ -75,4 +78,27 @@ test "however a comment is spaced, none of it gets into the wedding" (seed: u32)
       expect_meant_or_refused(typed.join("\n"), wedding)
     }
   }
+}
+
+// Gives some guest each of these names in turn. The line that lists them has to be refused.
+fn expect_no_single_seat(edit rng: random.Rng, names: [Text]) {
+  var wedding = any_wedding(edit rng)
+  wedding.guests[rng.below(wedding.guests.size)] = "~"
+  text = type_out(edit rng, wedding, []).text
+  line = text.cut('~').0.count("\n") + 1
+  for name in names {
+    _ = wedding_file.parse(text.replace("~", name)) catch mistakes {
+      expect mistakes.all.map(mistake => mistake.line) == [line]
+      continue
+    }
+
+    panic("{name} got one seat")
+  }
+}
+
+test "a number of guests, in any script's digits, never gets one seat" (seed: u32) {
+  var rng = random.new(seed)
+  count = rng.sample(digits, rng.between(1, 3)).join("")
+  endings: List<Text> = ["", " kids", "\u{A0}more (maybe)", "\tx", "\u{200D} kids", "\u{1A}"]
+  expect_no_single_seat(edit rng, endings.map(ending => count + ending))
 }
