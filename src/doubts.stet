@@ -1,6 +1,7 @@
 // Spots an item of a list that may not be one whole name. Any guess at what was meant could give a
 // wrong answer, so each `about_` function returns what to tell the user, if there's a doubt.
 import unicode
+import ./file_lines { name_key }
 
 // The comma as it's typed in Arabic, Chinese, Japanese and Ethiopic, and likewise the semicolon.
 const other_commas = "،፣、，､﹐﹑︐︑"
@@ -52,6 +53,10 @@ pub fn about_guests(names: [Text]) -> Text? {
   for at, name in names {
     if name.has('&') or name.has('+') or name.lower_ascii().words().has("and") {
       return "\"{name}\" may be more than one guest: name each, with commas between them"
+    }
+
+    if is_numeral(name_key(name).cut(' ').0) {
+      return "\"{name}\" may be a head count: name each guest, with commas between them"
     }
 
     if at > 0 and suffixes.has(name.lower_ascii().trim_suffix(".")) {

@@ -11,7 +11,8 @@ const names: List<Text> = [
   "Table 1", "apart", "line 3", "O'Neil-Roy Jr.", "李 明", "Bo (a child)", "\"Al\"", "seats",
 ]
 
-// Guests, households and tables draw on the same names. Some guests become households of one.
+// Guests, households and tables draw on the same names, except that a guest can't be called just a
+// number. Some guests become households of one.
 pub fn with_awkward_names(edit rng: random.Rng, take wedding: Wedding) -> Wedding {
   for guest in 0..wedding.guests.size {
     if wedding.households.all(each => not each.members.has(guest)) and rng.chance(0.2) {
@@ -21,6 +22,7 @@ pub fn with_awkward_names(edit rng: random.Rng, take wedding: Wedding) -> Weddin
 
   wedding.households.sort_by(household => household.members[0])
   wedding.guests = rng.sample(names, wedding.guests.size)
+    .map(name => if name is "1" | "10" { "{name}A" } else { name })
   for at, name in rng.sample(names, wedding.tables.size) { wedding.tables[at].name = name }
   for at, name in rng.sample(names, wedding.households.size) { wedding.households[at].name = name }
   wedding

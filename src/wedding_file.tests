@@ -241,6 +241,13 @@ test "several guests aren't taken for one" {
     == ["1: \"{name}\" may be more than one guest: name each, with commas between them"]
 }
 
+test "only a guest's name can't begin with a number that's a whole word" {
+  file = parse("table 1: 8\nhousehold 12: Guest 2, Guest #1\nguests: 1st Lt. Ray")
+  expect file.wedding.guests == ["Guest 2", "Guest #1", "1st Lt. Ray"]
+  expect mistakes_in("declined: 4\napart: Cy, 4\nguests: Cy, 4")
+    == ["3: \"4\" may be a head count: name each guest, with commas between them"]
+}
+
 test "a list has to have plain commas" {
   mark = each(";", "，", "、", "،")
   expect mistakes_in(each("guests: Ann{mark} Bob", "table 1: 8, ramp{mark}shade"))
