@@ -663,3 +663,13 @@ test "a head count exits with 2" with scenarios {
     expect run_command("x") == refusal("seater: x:3: \"2 kids\" {advice}\n")
   })
 }
+
+test "a pair in brackets or with a full-width sign exits with 2" with scenarios {
+  with_tool(() => {
+    advice = "may be more than one guest: name each, with commas between them"
+    write_file("x", "table A: 2\nguests: Cy, Eve (and guest)\n")
+    expect run_command("x") == refusal("seater: x:2: \"Eve (and guest)\" {advice}\n")
+    write_file("x", "table A: 2\nguests: Cy\nhousehold Lee: Ann ＆ Bob\n")
+    expect run_command("x") == refusal("seater: x:3: \"Ann ＆ Bob\" {advice}\n")
+  })
+}
