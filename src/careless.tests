@@ -26,6 +26,7 @@ const characters: List<Char> =
   List.filled_by(0x10000, code => code).filter_map(code => Char.of(u32(code)))
 
 const digits: List<Text> = characters.filter(unicode.is_digit).map(c => "{c}")
+const marks: List<Text> = characters.filter(unicode.is_punctuation_or_symbol).map(c => "{c}")
 
 // Every form of the comma and the semicolon, and their counterparts in other scripts.
 const list_marks: List<Text> = characters
@@ -101,4 +102,16 @@ test "a number of guests, in any script's digits, never gets one seat" (seed: u3
   count = rng.sample(digits, rng.between(1, 3)).join("")
   endings: List<Text> = ["", " kids", "\u{A0}more (maybe)", "\tx", "\u{200D} kids", "\u{1A}"]
   expect_no_single_seat(edit rng, endings.map(ending => count + ending))
+}
+
+test "a pair never gets one seat, whatever marks are around what joins them" (seed: u32) {
+  var rng = random.new(seed)
+  var names = List<Text>()
+  for word in ["and", "And", "AND", "&", "+", "＆", "＋"] {
+    around =
+      rng.sample(if rng.chance(0.5) { marks.filter(mark => mark.is_ascii()) } else { marks }, 2)
+    names.push("Eve{around[0]}{word}{around[1]}{if rng.chance(0.8) { "guest" } else { "" }}")
+  }
+
+  expect_no_single_seat(edit rng, names)
 }
