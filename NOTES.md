@@ -25,6 +25,7 @@
     impossible.
 12. A declined guest never takes a seat, and is never the reason that no seating is possible.
 13. An indented heading in an old chart, as printed, never puts its guests at the table above.
+14. A name that the rules call a head count or a pair never gets a single seat.
 
 ## Other rules
 - A feature can't run out. A table with wheelchair space suits any number of guests who need it, and
@@ -52,8 +53,10 @@
 - A doubtful list is refused, with no warning in its place. Slips that look just like good lines are
   taken as written: `ramp and shade` is one feature, `table 1-3` is one table, and `table 1: 1, 200`
   has one seat and a feature called 200.
-- A guest's name can't have `&`, `+` or the word "and". After a comma, it can't be just Jr, Sr, II,
-  III, IV, Esq, MD or PhD.
+- A guest's name is a pair if it has `&`, `+`, their full-width forms, or an "and" that no letter,
+  combining accent or digit touches. It's a head count if all that comes before its first space is
+  digits, in any script. Either is a mistake on the line that lists the guest, even if they've declined.
+- After a comma, a guest's name can't be just Jr, Sr, II, III, IV, Esq, MD or PhD.
 - No list can have a semicolon, another script's comma, or a comma inside brackets or double quotes.
 - Invisible characters aren't printed, apart from joiners and the like in non-ASCII words.
 - Lines end with LF or CR LF. Any other line break between two parts of a line is a mistake.

@@ -51,7 +51,7 @@ fn has_open_quote(item: Str) -> Bool {
 // This is only for where guests are listed, since a request's names have to match those.
 pub fn about_guests(names: [Text]) -> Text? {
   for at, name in names {
-    if name.has('&') or name.has('+') or name.lower_ascii().words().has("and") {
+    if first_of(name, "&+＆＋") is not none or has_word(name, "and") {
       return "\"{name}\" may be more than one guest: name each, with commas between them"
     }
 
@@ -65,4 +65,16 @@ pub fn about_guests(names: [Text]) -> Text? {
   }
 
   none
+}
+
+fn has_word(text: Str, word: Str) -> Bool {
+  unicode.split_where(text, c => not is_in_word(c)).any(each => name_key(each) == word)
+}
+
+// A letter, a digit, an accent, or a character that doesn't show.
+fn is_in_word(c: Char) -> Bool {
+  unicode.is_letter(c)
+    or unicode.is_digit(c)
+    or unicode.category(c) is :nonspacing_mark | :spacing_mark | :enclosing_mark
+    or unicode.is_default_ignorable(c)
 }

@@ -673,3 +673,51 @@ test "a pair in brackets or with a full-width sign exits with 2" with scenarios 
     expect run_command("x") == refusal("seater: x:3: \"Ann ＆ Bob\" {advice}\n")
   })
 }
+
+test "names that only look like head counts or pairs take one seat each" with scenarios {
+  wedding = """
+    table 1: 8
+    household 12: Guest 2, Guest #1
+    guests: 1st Lt. Ray, Ferdinand (Andy), Andéol, Cy, Cy's plus one
+    """
+  expect_answer(wedding, 0, """
+    Table 1: 7 of 8 seats
+      12: Guest 2, Guest #1
+      1st Lt. Ray
+      Ferdinand (Andy)
+      Andéol
+      Cy
+      Cy's plus one
+
+    """)
+}
+
+test "an old chart may have head counts, pairs and a household called Table" with scenarios {
+  wedding = """
+    table A: 4
+    table B: 4
+    household Table Tennis: Ann, Bob
+    guests: Cy
+    """
+  old_chart = """
+    Table A: 3 of 4 seats
+      Table Tennis: Ann, Bob
+      Smith: 4
+
+    Table B: 2 of 4 seats
+      Cy
+      Eve (and guest)
+    """
+  expect_kept(wedding, old_chart, 0, """
+    Table A: 2 of 4 seats
+      Table Tennis: Ann, Bob
+
+    Table B: 1 of 4 seats
+      Cy
+
+    Changes: 0 guests moved, the fewest possible.
+      4: gone, was at A
+      Eve (and guest): gone, was at B
+
+    """)
+}

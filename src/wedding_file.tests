@@ -236,7 +236,8 @@ test "a list of tables or of features isn't taken for one name" {
 }
 
 test "several guests aren't taken for one" {
-  name = each("Ann & Bob Lee", "Bob AND Cy", "Gus +1")
+  name =
+    each("Ann & Bob Lee", "Bob AND Cy", "Gus +1", "Ann ＋1", "Ann-and-Bob", "Bo❤\u{FE0F}and Al")
   expect mistakes_in("{each("guests", "household Lee")}: Di, {name}")
     == ["1: \"{name}\" may be more than one guest: name each, with commas between them"]
 }
@@ -260,6 +261,11 @@ test "only a guest's name can't have the word \"and\"" {
   file = parse("table Ann & Bob: 2, bride and groom\nhousehold Andy and Sandy: Andy, Sandy Rand")
   expect file.wedding.guests == ["Andy", "Sandy Rand"]
   expect file.wedding.tables[0].features == ["bride and groom"]
+}
+
+test "\"and\" isn't a word where a letter, an accent or a digit touches it" {
+  name = each("Andéol", "Léand", "Le\u{301}and", "And\u{323}a", "Lé\u{200D}and", "R2and", "李and")
+  expect parse("guests: {name}").wedding.guests == [name]
 }
 
 test "a suffix isn't taken for a guest" {
