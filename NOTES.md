@@ -1,11 +1,7 @@
 # Notes
 
 ## Open questions about the spec
-- **When a request names a declined guest and several others, does it still bind the others?** The
-  ticket says that a request about a declined guest lapses, but in each of its examples nothing is left
-  to ask. Dropping the whole line would silently take Bob's ramp away in `needs ramp: Ann, Bob`, or
-  seat Cy with Di in `apart: Ann, Cy, Di`, against rule 3. So only Ann's part lapses, just as if her
-  name had been deleted. If what's left is in a conflict, the line is quoted whole, with her name.
+None.
 
 ## Rules that must always hold
 1. A chart seats every guest who hasn't declined once, and never splits a household.
@@ -28,8 +24,6 @@
 14. A name that the rules call a head count or a pair never gets a single seat.
 
 ## Other rules
-- A feature can't run out. A table with wheelchair space suits any number of guests who need it, and
-  each of them takes one seat.
 - If time runs out while a conflict is being trimmed, it's listed as far as it got, and marked so.
 - If the households don't fit the tables even with no requests, no request is blamed.
 - One line is one request, however many guests it names, so a conflict keeps or drops it whole.
@@ -43,6 +37,7 @@
   right.
 - A declined guest counts in no total, and isn't shown in a chart or under "Bear in mind". The rest of
   their household keeps its label, even if only one is left. A household with nobody left isn't shown.
+- A request that names a declined guest still binds its other guests. A conflict quotes the line whole.
 - A request lapses once all of its guests have declined, or all but one for `together` and `apart`. A
   conflict never lists a lapsed request or a `declined` line, even if time runs out.
 - "Bear in mind" ends with the seats of each table that the conflict's `at` lines name, once each, in
