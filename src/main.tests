@@ -721,3 +721,22 @@ test "an old chart may have head counts, pairs and a household called Table" wit
 
     """)
 }
+
+test "a host for each table can leave too little room for families" {
+  var text = ""
+  for at in 1..=24 {
+    text.add("table {at}: {if at % 2 == 1 { 8 } else { 10 }}\nguests: Host{at}\n")
+  }
+
+  for at in 1..=37 { text.add("household F{at}: A{at}, B{at}, C{at}, D{at}\n") }
+  request = "apart: {List.filled_by(24, at => "Host{at + 1}").join(", ")}"
+  expect run_against_the_clock("{text}{request}\n", 10s) == CommandResult {
+    exit_code: 1,
+    stdout: """
+      No seating is possible. Given the households and tables, this request can't be met:
+
+        line 86: {request}
+
+      """,
+  }
+}

@@ -33,8 +33,16 @@ class Wedding:
         command = [os.environ["PROGRAM"], "-", "--time-limit", limit, *options]
         return subprocess.run(command, input="\n".join(lines), capture_output=True, text=True)
 
-    def expect_chart(self, requests):
-        result = self.run(requests)
+    def add_household(self, size, table=None):
+        """Returns the first of its guests."""
+        members = [f"G{len(self.households)}x{at}" for at in range(size)]
+        self.households.append(members)
+        if table:
+            self.hidden.update(dict.fromkeys(members, table))
+        return members[0]
+
+    def expect_chart(self, requests, limit="5m"):
+        result = self.run(requests, limit)
         assert result.returncode == 0, result
         self.judge_chart(requests, result.stdout)
 
@@ -181,6 +189,30 @@ def hard_wedding():
     return wedding
 
 
+def empty_room(seats):
+    wedding = Wedding()
+    wedding.tables = {f"T{at}": (count, []) for at, count in enumerate(seats)}
+    return wedding
+
+
+def hosted_wedding(seats, host_sizes, family_sizes):
+    """Its one request keeps the hosts' households apart."""
+    wedding = empty_room(seats)
+    wedding.requests = ["apart: " + ", ".join(map(wedding.add_household, host_sizes))]
+    for size in family_sizes:
+        wedding.add_household(size)
+    return wedding
+
+
+def with_late_hosts(seats, sizes_by_table, hosts_by_table):
+    """The first few households at each table of the hidden seating are then to be kept apart."""
+    wedding, hosts = empty_room(seats), []
+    for table, sizes, count in zip(wedding.tables, sizes_by_table, hosts_by_table):
+        hosts += [wedding.add_household(size, table) for size in sizes][:count]
+    wedding.requests = ["apart: " + ", ".join(hosts)]
+    return wedding
+
+
 for size in [200, 2000]:
     wedding = full_wedding(size)
     wedding.expect_chart(wedding.requests)
@@ -295,3 +327,12 @@ wedding.tables = {f"T{at}": (10**9, []) for at in range(200)}
 wedding.households = [[f"G{at}"] for at in range(3000)]
 wedding.requests = ["apart: G0, G200, G400", "at T1: G600", "apart: G600, G1"]
 assert wedding.expect_changes({f"G{at}": f"T{at % 200}" for at in range(3000)}, "30s") == (0, 4)
+
+# A roomy wedding with a host for each table gets a chart.
+seats = [10] * 5 + [8] * 8 + [6] * 13
+wedding = hosted_wedding(seats, [1] * 14 + [2] * 12, [3] * 29 + [4] * 12)
+wedding.expect_chart(wedding.requests, limit="5s")
+
+# Thirty hosts who sit two to a table get a table each by fifteen swaps.
+wedding = with_late_hosts([8] * 30, [[2] * 4] * 30, [2] * 15 + [0] * 15)
+assert wedding.expect_changes(wedding.hidden, limit="5s") == (0, 60)
