@@ -17,6 +17,7 @@ class Wedding:
         self.households = []  # lists of guests, where one alone goes on a `guests:` line
         self.requests = []  # lines
         self.hidden = {}  # guest: table, in a seating that worked when the wedding was made
+        self.order = None  # a seed for shuffling the lines that follow the requests
 
     def run(self, requests, limit="5m", options=()):
         lines = list(requests)
@@ -30,6 +31,9 @@ class Wedding:
                 singles += members
         for at in range(0, len(singles), 7):
             lines.append("guests: " + ", ".join(singles[at : at + 7]))
+        if self.order is not None:
+            rest = lines[len(requests) :]
+            lines[len(requests) :] = random.Random(self.order).sample(rest, len(rest))
         command = [os.environ["PROGRAM"], "-", "--time-limit", limit, *options]
         return subprocess.run(command, input="\n".join(lines), capture_output=True, text=True)
 
@@ -108,8 +112,8 @@ class Wedding:
                 conflict.append(text)
         return conflict
 
-    def expect_conflict(self, requests):
-        result = self.run(requests)
+    def expect_conflict(self, requests, limit="5m"):
+        result = self.run(requests, limit)
         assert result.returncode == 1, result
         conflict = self.named_requests(requests, result.stdout)
         assert self.run(conflict).returncode == 1
@@ -211,6 +215,39 @@ def with_late_hosts(seats, sizes_by_table, hosts_by_table):
         hosts += [wedding.add_household(size, table) for size in sizes][:count]
     wedding.requests = ["apart: " + ", ".join(hosts)]
     return wedding
+
+
+def most_threes(seats, lone_hosts, fours):
+    """How many families of 3 fit beside these, if each other table has a host with a partner."""
+    best = {(0, 0): 0}  # By the lone hosts and the families of 4 at the tables so far.
+    for count in seats:
+        before, best = best, {}
+        for ((lone, seated), threes), host in itertools.product(before.items(), [1, 2]):
+            for more in range((count - host) // 4 + 1):
+                key = (lone + (host == 1), seated + more)
+                best[key] = max(best.get(key, 0), threes + (count - host - 4 * more) // 3)
+    return best[lone_hosts, fours]
+
+
+def random_seats(rng):
+    choices = rng.choice([[8], [10], [8, 10], [6, 8, 10], [6, 8, 10, 12]])
+    return rng.choices(choices, k=rng.randint(20, 40))
+
+
+def random_sizes(rng, total, choices):
+    sizes = []
+    while sum(sizes) < total:
+        sizes.append(min(rng.choice(choices), total - sum(sizes)))
+    return sizes
+
+
+def crowded_hosts(rng, table_count):
+    """Says how many hosts each table has. They sit two or three to a table, or else anywhere."""
+    places = [table for table in range(table_count) for _ in range(rng.choice([2, 2, 3]))]
+    if rng.random() < 0.3:
+        rng.shuffle(places)
+    del places[table_count - rng.choice([0, 0, 1, 3]) :]
+    return [places.count(table) for table in range(table_count)]
 
 
 for size in [200, 2000]:
@@ -336,3 +373,35 @@ wedding.expect_chart(wedding.requests, limit="5s")
 # Thirty hosts who sit two to a table get a table each by fifteen swaps.
 wedding = with_late_hosts([8] * 30, [[2] * 4] * 30, [2] * 15 + [0] * 15)
 assert wedding.expect_changes(wedding.hidden, limit="5s") == (0, 60)
+
+# With a host for each table, as many families as fit get a chart, and one more gets a conflict.
+for seed in range(30):
+    rng = random.Random(seed)
+    seats = random_seats(rng)
+    lone, fours = rng.randint(0, len(seats)), rng.randint(0, len(seats))
+    hosts, threes = [1] * lone + [2] * (len(seats) - lone), most_threes(seats, lone, fours)
+    wedding = hosted_wedding(seats, hosts, [3] * threes + [4] * fours)
+    wedding.order = seed
+    wedding.expect_chart(wedding.requests, limit="5s")
+    wedding.add_household(3)
+    wedding.expect_conflict(wedding.requests, limit="5s")
+
+# In a room that's full of couples, each host too many at a table takes one swap.
+for seed in range(20):
+    rng = random.Random(seed)
+    seats = random_seats(rng)
+    hosts = crowded_hosts(rng, len(seats))
+    wedding = with_late_hosts(seats, [[2] * (count // 2) for count in seats], hosts)
+    wedding.order = seed
+    code, moved = wedding.expect_changes(wedding.hidden, limit="5s")
+    assert (code, moved) == (0, 4 * sum(count - 1 for count in hosts if count)), (seed, code, moved)
+
+# With households of all sizes, time may run out, but most guests are still in place.
+for seed in range(20):
+    rng = random.Random(seed)
+    seats, spare = random_seats(rng), rng.choice([0, 0, 2])
+    sizes = [random_sizes(rng, count - rng.randint(0, spare), [1, 2, 2, 2, 3, 4]) for count in seats]
+    wedding = with_late_hosts(seats, sizes, crowded_hosts(rng, len(seats)))
+    wedding.order = seed
+    moved = wedding.expect_changes(wedding.hidden, limit="1s")[1]
+    assert moved < len(wedding.hidden) / 2, (seed, moved, len(wedding.hidden))
