@@ -35,7 +35,8 @@ pub fn hold(puzzle: Puzzle, costs: Costs, prices: [Int]) -> Auction {
     }
 
     var clashes_left = most_clashes
-    bids = bids_for(puzzle, costs, prices, table)
+    var bids = bids_for(puzzle, costs, prices, table)
+    bids.sort_by(bid => puzzle.clique_of[bid.party])
     pick = peaceful_pick(puzzle, table, bids, edit clashes_left, 0)
     clashes += most_clashes - clashes_left
     bound -= pick.gain
@@ -137,7 +138,7 @@ fn peaceful_pick(
     }
   }
 
-  pick = best_pick(bids, puzzle.room[table])
+  pick = best_pick(puzzle, bids, puzzle.room[table])
   if clashes_left <= 0 or pick.gain <= to_beat { return pick }
   party = first_to_clash(puzzle, bids, pick.parties) else return pick
   clashes_left -= 1
@@ -169,8 +170,9 @@ fn first_to_clash(puzzle: Puzzle, bids: [Bid], picked: [Size]) -> Size? {
 // A pick is kept as its last party, and the place in a list of the pick that this was added to.
 type Link { party: Size, rest: Size? }
 
-// Solves the knapsack problem, ignoring that the parties may be each other's rivals.
-fn best_pick(bids: [Bid], room: Size) -> Pick {
+// Solves the knapsack problem. Of bids from one clique that are next to each other, it takes one at
+// most. It ignores that any other parties may be rivals.
+fn best_pick(puzzle: Puzzle, bids: [Bid], room: Size) -> Pick {
   claim every plan: List<Size> {
     every table: Size {
       if seats_won(bids, plan, table) <= room { gain_won(bids, plan, table) <= result.gain }
@@ -184,16 +186,22 @@ fn best_pick(bids: [Bid], room: Size) -> Pick {
   // These two have the best pick so far for each number of seats.
   var gains = List.filled(room + 1, 0), heads = List<Size?>.filled(room + 1, none)
   var links = List<Link>()
-  for done, bid in bids {
+  var done: Size = 0
+  while done < bids.size {
     invariant gains.size == room + 1 and are_best(gains, bids[..done])
 
-    for seats in reverse bid.size..room + 1 {
-      if gains[seats - bid.size] + bid.gain > gains[seats] {
-        gains[seats] = gains[seats - bid.size] + bid.gain
-        links.push(Link { party: bid.party, rest: heads[seats - bid.size] })
-        heads[seats] = links.size - 1
+    end = end_of_clique(puzzle, bids, done)
+    for seats in reverse 0..room + 1 {
+      for bid in bids[done..end] {
+        if bid.size <= seats and gains[seats - bid.size] + bid.gain > gains[seats] {
+          gains[seats] = gains[seats - bid.size] + bid.gain
+          links.push(Link { party: bid.party, rest: heads[seats - bid.size] })
+          heads[seats] = links.size - 1
+        }
       }
     }
+
+    done = end
   }
 
   var parties = List<Size>(), next = heads[room]
@@ -203,6 +211,14 @@ fn best_pick(bids: [Bid], room: Size) -> Pick {
   }
 
   Pick { gain: gains[room], parties }
+}
+
+fn end_of_clique(puzzle: Puzzle, bids: [Bid], start: Size) -> Size {
+  clique = puzzle.clique_of[bids[start].party]
+  var end = start + 1
+  while end < bids.size and puzzle.clique_of[bids[end].party] == clique { end += 1 }
+
+  end
 }
 
 // No plan gains a table more from these bids than `gains` has for the seats that they take.

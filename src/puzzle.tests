@@ -14,3 +14,9 @@ test "seating a party uses its seats, and keeps its rivals away" {
   expect not rest.can_sit(1, 0) and rest.can_sit(1, 1)
   expect not rest.can_sit(2, 0)
 }
+
+test "a party is noted in its largest clique, and only with its rivals" {
+  var puzzle = Puzzle([1, 1, 1, 1, 1], [5], [[1], [0, 2, 3], [1, 3], [1, 2], []])
+  puzzle.note_cliques([[0, 1], [1, 2, 3, 4]])
+  expect puzzle.clique_of.value == [6, 5, 5, 5, 4]
+}

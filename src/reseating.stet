@@ -99,7 +99,7 @@ fn attempt_within(
   claim if result is :impossible { moves_at_least(wedding, requests, chart, limit + 1) }
 
   parties = Parties(wedding, requests)
-  puzzle = to_puzzle(wedding, requests, parties)
+  var puzzle = to_puzzle(wedding, requests, parties)
   costs = to_costs(wedding, chart, parties)
   prove every seating: List<Size> {
     if works(wedding, requests, seating) {
@@ -111,6 +111,7 @@ fn attempt_within(
 
   steps = first_steps << round
   var guide = Guide(puzzle, round, deadline), budget = Budget { steps, deadline }
+  puzzle.note_cliques(guide.cliques)
   match search_within(
     puzzle,
     costs,
