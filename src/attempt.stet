@@ -9,6 +9,9 @@ import ./wedding { Request, Wedding, is_workable, works }
 // Enough for the search to seat every party twice over, so most weddings need only one round.
 const steps_per_party = 2
 
+// Earlier rounds have too few steps for a careful search to seat everyone.
+const first_careful_round = 2
+
 // Each round, counting from 0, has twice the steps of the one before, and makes different choices.
 // What's found is a seating of the guests.
 pub fn attempt(
@@ -30,7 +33,8 @@ pub fn attempt(
     return :impossible
   }
 
-  :undecided
+  if round < first_careful_round { return :undecided }
+  search_wedding(wedding, requests, round, deadline, is_careful: true)
 }
 
 fn search_wedding(
@@ -38,15 +42,17 @@ fn search_wedding(
   requests: [Request],
   round: Int,
   deadline: MonotonicTime,
+  is_careful: Bool = false,
 ) -> Outcome {
   claim if result is :found(seating) { works(wedding, requests, seating) }
   claim if result is :impossible { not is_workable(wedding, requests) }
 
   parties = Parties(wedding, requests)
-  puzzle = to_puzzle(wedding, requests, parties)
+  var puzzle = to_puzzle(wedding, requests, parties)
   steps = (steps_per_party * puzzle.sizes.size + 1) << round
   var guide = Guide(puzzle, round, deadline), budget = Budget { steps, deadline }
-  match search(puzzle, edit guide, edit budget) {
+  puzzle.note_cliques(guide.cliques)
+  match search(puzzle, edit guide, edit budget, is_careful) {
     :found(plan) => {
       seating = parties.seating(plan)
       if not wedding.accepts(requests, seating) { panic("the seating that was found doesn't work") }

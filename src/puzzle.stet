@@ -12,7 +12,8 @@ pub type Puzzle {
   pub readonly allowed: List<Frozen<List<Bool>>>,
   // For each party, those that it can't share a table with.
   pub readonly rivals: Frozen<List<List<Size>>>,
-  // For each party, a number that only its rivals can share. So a table takes one of them at most.
+  // For each party, a number that only its rivals can share. It's the party's own position
+  // unless it's been noted in a clique.
   pub readonly clique_of: Frozen<List<Int>>,
 }
   claim @allowed.size == @sizes.size and every row in @allowed { row.size == @room.size }

@@ -2,6 +2,7 @@
 import ./bottleneck
 import ./budget { Budget }
 import ./guide { Guide }
+import ./packing
 import ./puzzle { Puzzle, is_unsolvable, only_sits_where_it_can, solves }
 import ./shortage
 import ./symmetry
@@ -10,7 +11,15 @@ pub type Outcome = found(List<Size>) | impossible | undecided
 
 // Seats one party and searches the rest. If that can't work, it rules the table out for that party,
 // and chooses again. A plan that it finds isn't proved right, so the caller has to check it.
-pub fn search(take puzzle: Puzzle, edit guide: Guide, edit budget: Budget) -> Outcome {
+//
+// A careful search also asks at each choice whether the rest can still be packed. That takes many
+// steps, but it turns back as soon as too many seats have been wasted.
+pub fn search(
+  take puzzle: Puzzle,
+  edit guide: Guide,
+  edit budget: Budget,
+  is_careful: Bool = false,
+) -> Outcome {
   claim if result is :impossible { is_unsolvable(old puzzle) }
 
   while budget.spend_step() {
@@ -24,6 +33,7 @@ pub fn search(take puzzle: Puzzle, edit guide: Guide, edit budget: Budget) -> Ou
       return :impossible
     }
 
+    if is_careful and packing.lacks_room(puzzle, edit budget) { return :impossible }
     party = guide.next_party(puzzle) else return :found(List.filled(puzzle.sizes.size, 0))
     table = guide.next_table(puzzle, party) else {
       prove every plan: List<Size> {
@@ -36,7 +46,7 @@ pub fn search(take puzzle: Puzzle, edit guide: Guide, edit budget: Budget) -> Ou
       return :impossible
     }
 
-    match search(puzzle.after_seating(party, table), edit guide, edit budget) {
+    match search(puzzle.after_seating(party, table), edit guide, edit budget, is_careful) {
       :found(rest) => {
         var plan = rest
         plan[party] = table

@@ -1,0 +1,20 @@
+// Parties 0 and 1 are hosts, and the others are families of 4.
+fn is_refused(families: Size, room: List<Size>, steps: Int = 100) -> Bool {
+  hosts: List<List<Size>> = [[1], [0]]
+  sizes = List.filled(2, Size(1)) + List.filled(families, Size(4))
+  var puzzle = Puzzle(sizes, room, hosts + List.filled(families, List<Size>()))
+  puzzle.note_cliques([[0, 1]])
+  var budget = Budget { steps, deadline: Clock.monotonic() + 1m }
+  lacks_room(puzzle, edit budget)
+}
+
+test "a host takes a family's place at a table of 8, but not at a table of 9" {
+  expect is_refused(4, [8, 10])
+  expect not is_refused(3, [8, 10]) and not is_refused(4, [9, 9])
+}
+
+test "nothing is shown without steps" { expect not is_refused(4, [8, 10], steps: 0) }
+
+test "nobody fits if there are no seats or no tables" {
+  expect is_refused(1, [0, 0]) and is_refused(1, [])
+}
