@@ -1,26 +1,30 @@
-// Parties are of one kind if they have the same size, and the same clique or none. A table can
-// usually swap a party for another of its kind, so their prices have to move together.
+// Sorts a puzzle's parties into kinds, which are much alike to a table. Even a large wedding
+// usually has only a few.
 import ./puzzle { Puzzle }
 
-// `counts` has how many parties of each kind are waiting.
-pub data Kinds { of_party: List<Size>, counts: List<Int> }
+// All of the parties that have a table are of one kind, whose size is 0.
+pub data Kind { size: Size, clique: Int? }
+
+// `of_party` has positions in `all`, and `waiting` has a count for each of those.
+pub data Kinds { all: List<Kind>, of_party: List<Size>, waiting: List<Int> }
 
 pub fn Kinds.new(puzzle: Puzzle) -> Kinds {
-  var numbers = Map<(Size, Int), Size>(), kinds = Kinds { of_party: [], counts: [] }
+  var positions = Map<Kind, Size>(), of_party = List<Size>(), waiting = List<Int>()
   for party, size in puzzle.sizes {
-    clique = if size > 0 and puzzle.clique_of[party] != party { puzzle.clique_of[party] } else { 0 }
-    kind = numbers.get_or_insert((size, clique), kinds.counts.size)
-    kinds.of_party.push(kind)
-    kinds.counts.grow_to(kind + 1, 0)
-    kinds.counts[kind] += Int(size > 0)
+    clique = puzzle.clique_of[party]
+    kind = Kind { size, clique: if size > 0 and clique != party { clique } else { none } }
+    at = positions.get_or_insert(kind, waiting.size)
+    of_party.push(at)
+    waiting.grow_to(at + 1, 0)
+    waiting[at] += Int(size > 0)
   }
 
-  kinds
+  Kinds { all: positions.keys(), of_party, waiting }
 }
 
 // How many times the tables picked a party of each kind.
 pub fn Kinds.count_in(self, picks: [List<Size>]) -> List<Int> {
-  var counts = List.filled(@counts.size, 0)
+  var counts = List.filled(@all.size, 0)
   for pick in picks {
     for party in pick { counts[@of_party[party]] += 1 }
   }

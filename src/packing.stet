@@ -20,7 +20,7 @@ pub fn lacks_room(puzzle: Puzzle, edit budget: Budget) -> Bool {
 
   kinds = Kinds(puzzle)
   free = List.filled(puzzle.sizes.size, List.filled(puzzle.room.size, Size(0)))
-  var roomfuls = Mixture(kinds.counts)
+  var roomfuls = Mixture(kinds.waiting)
   while roomfuls.exceeds(1.0) and budget.spend_step() {
     // Only rounding can take a price out of this range.
     prices = roomfuls.prices().map(each => (each * F64(per_roomful)).to_int_clamped(0, per_roomful))

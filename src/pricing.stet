@@ -5,6 +5,7 @@ import ./auction { Auction, per_move }
 import ./budget { Budget }
 import ./costs { Costs, costs_more_than }
 import ./homes { Homes }
+import ./kinds { Kind, Kinds }
 import ./puzzle { Puzzle }
 
 // The numbers in this file were chosen by timing weddings like those in test/large.py.
@@ -16,9 +17,9 @@ const real_rise = per_move / 16
 const first_share = 1.0 / 7.0
 const least_share = 0.03
 
-// A table can usually swap a party for another of its size, so their prices have to move together.
-// Requests can rule such swaps out, so tuning tries without this before it gives up.
-const pull_of_size = 2.0
+// A table can usually swap a party for another of its size or its clique, so their prices have to
+// move together. Requests can rule such swaps out, so tuning tries without this before it gives up.
+const pull_of_peers = 2.0
 
 // `unrest` is by party: how often its home passed it over, or picked a rival of it too.
 pub data Pricing { bound: Int, prices: List<Int>, unrest: List<F64> }
@@ -38,10 +39,11 @@ pub fn tune(
   var best = Pricing { bound: first.bound, prices: start, unrest: unrest_in(puzzle, homes, first) }
   var neglect = neglect_in(puzzle, first), pace = 0.3, idle = 0, milestone = first.bound
   var share = first_share
+  kinds = Kinds(puzzle)
   while best.bound <= limit * per_move and idle < patience and budget.spend_step() {
     aim = min((limit + 1) * per_move - best.bound, 2 * per_move)
-    pull = if idle < patience / 2 { pull_of_size } else { 0.0 }
-    prices = adjusted(puzzle, best.prices, neglect, pace * F64(aim), pull) else break
+    pull = if idle < patience / 2 { pull_of_peers } else { 0.0 }
+    prices = adjusted(kinds, best.prices, neglect, pace * F64(aim), pull) else break
     held = auction.hold(puzzle, costs, prices)
 
     // A clash at each table is about as much work as another auction.
@@ -89,13 +91,16 @@ fn blend(edit averages: [F64], latest: [F64], share: F64) {
 
 // Returns prices that should raise the bound by about `rise`, or none if each party is already
 // picked about once.
-fn adjusted(puzzle: Puzzle, prices: [Int], neglect: [F64], rise: F64, pull: F64) -> List<Int>? {
-  var by_size = List.filled((puzzle.sizes.max() else 0) + 1, 0.0)
-  for party, size in puzzle.sizes { by_size[size] += neglect[party] }
+fn adjusted(kinds: Kinds, prices: [Int], neglect: [F64], rise: F64, pull: F64) -> List<Int>? {
+  var by_kind = List.filled(kinds.all.size, 0.0), of_peers = List.filled(kinds.all.size, 0.0)
+  for party, at in kinds.of_party { by_kind[at] += neglect[party] }
+  for at, kind in kinds.all {
+    for other, peer in kinds.all { of_peers[at] += likeness(kind, peer) * by_kind[other] }
+  }
 
   var pushes = List<F64>(), slope = 0.0
-  for party, size in puzzle.sizes {
-    push = neglect[party] + pull * by_size[size]
+  for party, at in kinds.of_party {
+    push = neglect[party] + pull * of_peers[at]
     pushes.push(push)
     slope += push * neglect[party]
   }
@@ -105,4 +110,9 @@ fn adjusted(puzzle: Puzzle, prices: [Int], neglect: [F64], rise: F64, pull: F64)
     step = (pushes[party] * rise / slope).round().to_int() else panic("a step is too large")
     prices[party] + step
   })
+}
+
+fn likeness(a: Kind, b: Kind) -> F64 {
+  F64(Int(a == b) + Int(a.size == b.size) + Int(a.clique is not none and a.clique == b.clique))
+    / 2.0
 }

@@ -21,3 +21,18 @@ test "tuning finds prices that show that someone has to make room" {
 test "the bound gets near the true cost, and stays within it" {
   expect per_move / 2 < tuned(5).bound <= per_move
 }
+
+test "tuning shows that each host who has to move puts someone else out" {
+  // Twelve tables have four couples each, and the first six have two hosts each.
+  everyone = List.filled_by(48, party => Size(party))
+  hosts = everyone.filter(party => party < 24 and party % 4 < 2)
+  rivals = everyone.map(party => hosts.filter(other => hosts.has(party) and other != party))
+  var puzzle = Puzzle(List.filled(48, 2), List.filled(12, 8), rivals)
+  puzzle.note_cliques([hosts])
+  costs: Costs =
+    everyone.map(party => List.filled_by(12, table => Size(2 * Int(table != party / 4))))
+  var budget = Budget { steps: 100, deadline: Clock.monotonic() + 1m }
+  start = homes.opening_prices(puzzle, costs)
+  expect tune(puzzle, costs, homes.find(puzzle, costs), 23, start, edit budget).bound
+    > 23 * per_move
+}
