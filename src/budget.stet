@@ -12,7 +12,8 @@ pub spec fn has_seen(time: MonotonicTime) -> Bool {
 
 // Returns false if there's no step or no time left.
 pub fn Budget.spend_step(edit self) -> Bool {
-  if @steps <= 0 or has_passed(@deadline) { return false }
+  if @steps > 0 and has_passed(@deadline) { @steps = 0 }
+  if @steps <= 0 { return false }
   @steps -= 1
   true
 }

@@ -75,3 +75,7 @@ pub fn Guide.next_to_leave(edit self, homes: [Size?], unrest: [F64]) -> (Size, S
 
   best else panic("no party has a home")
 }
+
+pub fn Guide.some_tables(edit self, puzzle: Puzzle, count: Size) -> List<Size> {
+  @rng.sample(List.filled_by(puzzle.room.size, table => Size(table)), count)
+}

@@ -5,6 +5,7 @@ import ./chart_file { OldChart }
 import ./cost_search { search_within }
 import ./costs { costs_no_more_than_whole, plan_cost, to_costs }
 import ./guide { Guide }
+import ./homecoming
 import ./homes { opening_prices }
 import ./parties { Parties, plan_of }
 import ./reduction { to_puzzle }
@@ -78,8 +79,34 @@ pub fn repair(
   claim if result is some(seating) { works(wedding, requests, seating) }
 
   if round % 2 == 1 { return none }
+  if keep_most(wedding, requests, chart, round / 2, deadline) is some(seating) { return seating }
+
+  // This takes far more steps for each party that moves, but it can undo any of its choices.
   outcome = attempt_within(wedding, requests, chart, wedding.guests.size, round / 2, deadline)
   if outcome is :found(seating) { seating } else { none }
+}
+
+// This is enough for a change that moves someone from each of 40 tables.
+const homecoming_steps = 6000
+
+fn keep_most(
+  wedding: Wedding,
+  requests: [Request],
+  chart: OldChart,
+  round: Int,
+  deadline: MonotonicTime,
+) -> List<Size>? {
+  claim if result is some(seating) { works(wedding, requests, seating) }
+
+  parties = Parties(wedding, requests)
+  var puzzle = to_puzzle(wedding, requests, parties)
+  found_homes = homes.find(puzzle, to_costs(wedding, chart, parties))
+  steps = homecoming_steps << round
+  var guide = Guide(puzzle, round, deadline), budget = Budget { steps, deadline }
+  puzzle.note_cliques(guide.cliques)
+  seating = parties.seating(try homecoming.find_plan(puzzle, found_homes, edit guide, edit budget))
+  if not wedding.accepts(requests, seating) { panic("the seating that was found doesn't work") }
+  seating
 }
 
 // A step is about one auction. This is enough for a few changes, however large the wedding is.

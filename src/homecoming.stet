@@ -1,0 +1,87 @@
+// Looks for a plan that leaves most parties at home, without weighing what each move costs. That's
+// quick even when many have to move. The plan isn't proved right, so the caller has to check it.
+import ./budget { Budget }
+import ./guide { Guide }
+import ./homes { Homes }
+import ./packing
+import ./puzzle { Puzzle }
+import ./search { find_shortage, search }
+
+type Stay { party: Size, table: Size }
+
+// About what a careful search needs to seat a party, if it seldom turns back.
+const steps_per_party = 40
+
+// If those who can't stay don't fit the gaps after all, it clears more and more tables for them,
+// as long as most are left alone.
+pub fn find_plan(
+  puzzle: Puzzle,
+  homes: Homes,
+  edit guide: Guide,
+  edit budget: Budget,
+) -> List<Size>? {
+  if is_hopeless(puzzle, guide, edit budget) { return none }
+  stays = try choose_stays(puzzle, homes, guide, edit budget)
+  var to_clear = 0
+  while to_clear <= puzzle.room.size / 2 and budget.spend_step() {
+    cleared = guide.some_tables(puzzle, to_clear)
+    rest = after_stays(puzzle, stays.filter(stay => not cleared.has(stay.table)))
+    steps = min(steps_per_party * rest.sizes.count(size => size > 0), budget.steps) + 1
+    var share = Budget { ..budget, steps }
+    if search(rest, edit guide, edit share, is_careful: true) is :found(others) {
+      var plan = copy others
+      for stay in stays {
+        if not rest.is_waiting(stay.party) { plan[stay.party] = stay.table }
+      }
+
+      return plan
+    }
+
+    budget.steps -= steps - share.steps
+    to_clear += 1 + to_clear / 4
+  }
+
+  none
+}
+
+// Each party stays, unless the rest then plainly couldn't be seated. The largest go first, since
+// small ones are cheaper to move and easier to fit in. Most can stay, so it tries them in runs,
+// which grow while that works and shrink when it doesn't.
+fn choose_stays(puzzle: Puzzle, homes: Homes, guide: Guide, edit budget: Budget) -> List<Stay>? {
+  var wanted = List<Stay>()
+  for party, home in homes {
+    if home is some(table) { wanted.push(Stay { party, table }) }
+  }
+
+  wanted.sort_by(stay => -puzzle.sizes[stay.party])
+  var stays = List<Stay>(), rest = copy puzzle, done = 0, run = wanted.size
+  while done < wanted.size {
+    if not budget.spend_step() { return none }
+    next = wanted[done..].first_items(run)
+    trial = after_stays(rest, next)
+    if not is_hopeless(trial, guide, edit budget) {
+      stays.extend(next)
+      (rest, done, run) = (trial, done + next.size, next.size * 2)
+    } else if next.size > 1 {
+      run = next.size / 2
+    } else {
+      done += 1
+    }
+  }
+
+  stays
+}
+
+// A party is left waiting if an earlier one has taken its seats, or is its rival.
+fn after_stays(puzzle: Puzzle, stays: [Stay]) -> Puzzle {
+  var rest = copy puzzle
+  for stay in stays {
+    if rest.can_sit(stay.party, stay.table) { rest = rest.after_seating(stay.party, stay.table) }
+  }
+
+  rest
+}
+
+fn is_hopeless(puzzle: Puzzle, guide: Guide, edit budget: Budget) -> Bool {
+  find_shortage(puzzle, guide.cliques) is not none or packing.lacks_room(puzzle, edit budget)
+}
