@@ -79,11 +79,16 @@ pub fn repair(
   claim if result is some(seating) { works(wedding, requests, seating) }
 
   if round % 2 == 1 { return none }
-  if keep_most(wedding, requests, chart, round / 2, deadline) is some(seating) { return seating }
+  quick = keep_most(wedding, requests, chart, round / 2, deadline)
 
-  // This takes far more steps for each party that moves, but it can undo any of its choices.
+  // This takes far more steps for each party that moves. But if it gets to a seating, that's often
+  // the best one, even where a search within a tight limit would take long to find it.
   outcome = attempt_within(wedding, requests, chart, wedding.guests.size, round / 2, deadline)
-  if outcome is :found(seating) { seating } else { none }
+  :found(priced) = outcome else return quick
+  other = quick else return priced
+  is_better = count_moves(changes.list(wedding, chart, other))
+    < count_moves(changes.list(wedding, chart, priced))
+  if is_better { other } else { priced }
 }
 
 // This is enough for a change that moves someone from each of 40 tables.
