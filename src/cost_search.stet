@@ -5,6 +5,7 @@ import ./budget { Budget }
 import ./costs { Costs, cost_without, costs_more_than, plan_cost }
 import ./guide { Guide }
 import ./homes { Homes, opening_prices }
+import ./packing
 import ./pricing
 import ./puzzle { Puzzle, solves }
 import ./search { Outcome, find_shortage, search }
@@ -37,7 +38,12 @@ pub fn search_within(
     return :found(plan)
   }
 
-  tuned = pricing.tune(puzzle, costs, found_homes, limit, prices, edit budget)
+  var start = copy prices
+  if guide.should_price_kinds() {
+    start = packing.price_kinds(puzzle, costs, limit, prices, edit budget).prices
+  }
+
+  tuned = pricing.tune(puzzle, costs, found_homes, limit, start, edit budget)
   if tuned.bound > limit * per_move { return :impossible }
 
   // Few parties have to leave home, so trying that first soon gets to a plan.

@@ -5,17 +5,36 @@ import ./puzzle { Puzzle }
 
 // A party's weight grows each time that it's caught in a dead end. So the search turns to the
 // parties that make a wedding hard, and doesn't try every arrangement of the easy ones around them.
-pub type Guide { weights: List<F64>, rng: random.Rng, pub readonly cliques: List<List<Size>> }
+pub type Guide {
+  weights: List<F64>,
+  rng: random.Rng,
+  round: Int,
+  pub readonly cliques: List<List<Size>>,
+}
 
-pub fn Guide.new(puzzle: Puzzle, seed: Int, deadline: MonotonicTime) -> Guide {
+// Many pairs of rivals make smaller cliques by chance, and pricing each of those slows tuning down.
+const smallest_priced_clique = 8
+
+pub fn Guide.new(puzzle: Puzzle, round: Int, deadline: MonotonicTime) -> Guide {
   Guide {
     weights: List.filled_by(
       puzzle.sizes.size,
       at => F64(puzzle.sizes[at] + puzzle.rivals[at].size),
     ),
-    rng: random.new(seed),
+    rng: random.new(round),
+    round,
     cliques: cliques.find(puzzle, deadline),
   }
+}
+
+pub fn Guide.large_cliques(self) -> List<List<Size>> {
+  @cliques.filter(clique => clique.size >= smallest_priced_clique)
+}
+
+// With a large clique, tuning may stop short unless it starts from the best price for each kind of
+// party. But finding those can take most of the steps, so the rounds take turns.
+pub fn Guide.should_price_kinds(self) -> Bool {
+  @round % 2 == 1 and not @large_cliques().is_empty()
 }
 
 pub fn Guide.blame(edit self, party: Size) { @weights[party] += 1.0 }

@@ -1,7 +1,10 @@
-// A small linear program, solved by the revised simplex method. It meets some demands from as
-// little as it can of the ingredients that it's been given.
+// A small linear program, solved by the revised simplex method. It finds the cheapest way to meet
+// some demands, from any amounts of the ingredients that it's been given.
 
-// What one unit gives toward each demand, and what it counts for.
+// `if_short` and `if_over` are the costs of each unit by which it's missed.
+pub data Demand { amount: Int, if_short: F64, if_over: F64 }
+
+// What one unit gives toward each demand, and what it costs.
 type Ingredient { gives: List<F64>, cost: F64 }
 
 // A row is for one ingredient that's in use. `inverse` is its row of the inverse of their matrix.
@@ -15,14 +18,14 @@ const tiny = 0.0000001
 // Ties can send the simplex method round in a circle.
 const most_pivots = 200
 
-// It starts with an ingredient for each demand alone, and a free one that throws any surplus away.
-pub fn Mixture.new(demands: [Int]) -> Mixture {
+// At first, the only ingredients are those that stand for missing a demand.
+pub fn Mixture.new(demands: [Demand]) -> Mixture {
   var mixture = Mixture { ingredients: [], rows: [] }
   for at, demand in demands {
     unit = List.filled_by(demands.size, each => F64(Int(each == at)))
-    mixture.ingredients.push(Ingredient { gives: unit, cost: 1.0 })
-    mixture.ingredients.push(Ingredient { gives: unit.map(each => -each), cost: 0.0 })
-    mixture.rows.push(Row { amount: F64(demand), cost: 1.0, inverse: unit })
+    mixture.ingredients.push(Ingredient { gives: unit, cost: demand.if_short })
+    mixture.ingredients.push(Ingredient { gives: unit.map(each => -each), cost: demand.if_over })
+    mixture.rows.push(Row { amount: F64(demand.amount), cost: demand.if_short, inverse: unit })
   }
 
   mixture
@@ -44,8 +47,8 @@ pub fn Mixture.prices(self) -> List<F64> {
 }
 
 // Returns false if the ingredient is of no use.
-pub fn Mixture.add(edit self, gives: [Int]) -> Bool {
-  @ingredients.push(Ingredient { gives: gives.map(each => F64(each)), cost: 1.0 })
+pub fn Mixture.add(edit self, gives: [Int], cost: F64) -> Bool {
+  @ingredients.push(Ingredient { gives: gives.map(each => F64(each)), cost })
   var pivots = 0
   while pivots < most_pivots and @pivot() { pivots += 1 }
 

@@ -1,36 +1,71 @@
-// Shows that the parties can't be packed into the tables, where counting seats doesn't.
-//
-// It holds auctions in which no party costs anything. If the parties' prices then come to more than
-// the tables can gain, they don't fit. The prices come from the cutting-stock problem: the tables'
-// picks are one way to fill the room, and a mixture of such ways has to seat each kind of party.
-import ./auction
+// Finds an auction's best price for each kind of party, by cutting planes. The tables' picks are
+// one way to fill the room, and a mixture of such ways has to seat just the parties of each kind
+// that there are. So it sees the seats that would be wasted, which counting doesn't.
+import ./auction { per_move }
 import ./budget { Budget }
+import ./costs { Costs, costs_more_than }
 import ./kinds { Kinds }
-import ./mixture { Mixture }
+import ./mixture { Demand, Mixture }
 import ./puzzle { Puzzle, is_unsolvable }
 
-// Prices are in these fractions of a roomful.
-const per_roomful = 1_000_000_000
+// How far a kind's prices may shift either way, in moves.
+const reach = 2
 
 // An auction's work grows with the tables' seats. At this many, it's about a step of the search.
 const seats_per_step = 5
 
+// The ways to fill the room have to add up to one, so missing that costs more than any wedding's
+// moves.
+const one_roomful = Demand { amount: 1, if_short: 100_000.0, if_over: 100_000.0 }
+
+pub data Priced { bound: Int, prices: List<Int> }
+
+// If no party costs anything, a bound above 0 means that there's no solution.
 pub fn lacks_room(puzzle: Puzzle, edit budget: Budget) -> Bool {
   claim if result { is_unsolvable(puzzle) }
 
-  kinds = Kinds(puzzle)
   free = List.filled(puzzle.sizes.size, List.filled(puzzle.room.size, Size(0)))
-  var roomfuls = Mixture(kinds.waiting)
-  while roomfuls.exceeds(1.0) and budget.spend_step() {
-    // Only rounding can take a price out of this range.
-    prices = roomfuls.prices().map(each => (each * F64(per_roomful)).to_int_clamped(0, per_roomful))
-    held = auction.hold(puzzle, free, kinds.of_party.map(kind => prices[kind]))
-    if held.bound > 0 { return true }
+  start = List.filled(puzzle.sizes.size, reach * per_move)
+  price_kinds(puzzle, free, 0, start, edit budget).bound > 0
+}
+
+// Shifts the prices in `start`, a kind at a time, until the bound is over the limit or can't get
+// there.
+pub fn price_kinds(
+  puzzle: Puzzle,
+  costs: Costs,
+  limit: Int,
+  start: [Int],
+  edit budget: Budget,
+) -> Priced {
+  claim if result.bound > limit * per_move { costs_more_than(puzzle, costs, limit) }
+
+  kinds = Kinds(puzzle)
+  demands =
+    kinds.waiting.map(amount => Demand { amount, if_short: F64(reach), if_over: F64(reach) })
+  var mixture = Mixture(demands + [one_roomful])
+  var best = Priced { bound: Int.min_value(), prices: start }
+  while best.bound <= limit * per_move and mixture.exceeds(F64(limit)) and budget.spend_step() {
+    shifts = mixture.prices()[..kinds.all.size].map(to_shift)
+    prices = List.filled_by(start.size, party => start[party] + shifts[kinds.of_party[party]])
+    held = auction.hold(puzzle, costs, prices)
+    if held.bound > best.bound { best = Priced { bound: held.bound, prices } }
+    if best.bound > limit * per_move { break }
 
     auctions = 1 + held.clashes / puzzle.room.size
     budget.steps -= auctions * (puzzle.room.sum() / puzzle.room.size) / seats_per_step
-    if not roomfuls.add(kinds.count_in(held.picks)) { break }
+
+    // This is the bound that these picks would give with no shifts.
+    picked = kinds.count_in(held.picks)
+    var cost = held.bound
+    for at, count in picked { cost -= shifts[at] * (kinds.waiting[at] - count) }
+    if not mixture.add(picked + [1], F64(cost) / F64(per_move)) { break }
   }
 
-  false
+  best
+}
+
+// A price is only out of reach if the mixture isn't quite the cheapest.
+fn to_shift(price: F64) -> Int {
+  (price * F64(per_move)).round().to_int_clamped(-reach * per_move, reach * per_move)
 }

@@ -18,3 +18,11 @@ test "nothing is shown without steps" { expect not is_refused(4, [8, 10], steps:
 test "nobody fits if there are no seats or no tables" {
   expect is_refused(1, [0, 0]) and is_refused(1, [])
 }
+
+test "the price of a kind shows that a new couple needs someone to make room" {
+  puzzle = Puzzle([1, 1, 2], [2, 2], [[], [], []])
+  costs: Costs = [[0, 1], [1, 0], [0, 0]]
+  var budget = Budget { steps: 100, deadline: Clock.monotonic() + 1m }
+  expect price_kinds(puzzle, costs, 0, [per_move, per_move, 0], edit budget).bound > 0
+  expect price_kinds(puzzle, costs, 1, [per_move, per_move, 0], edit budget).bound <= per_move
+}
