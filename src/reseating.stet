@@ -45,7 +45,10 @@ pub fn improve(
   var floor = 0, round = 0
   var low = 0  // This round has tried the limits below this.
   while floor < best_moves and not budget.has_passed(deadline) {
-    limit = min(low + low / 2, (low + best_moves - 1) / 2)
+    var limit = min(low + low / 2, (low + best_moves - 1) / 2)
+
+    // By now the floor is often the answer, and easier to meet than a limit just above it.
+    if round > 0 and low == floor { limit = floor }
     match attempt_within(wedding, requests, chart, limit, round, deadline) {
       :found(seating) => {
         best = seating
