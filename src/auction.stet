@@ -35,8 +35,7 @@ pub fn hold(puzzle: Puzzle, costs: Costs, prices: [Int]) -> Auction {
     }
 
     var clashes_left = most_clashes
-    var bids = bids_for(puzzle, costs, prices, table)
-    bids.sort_by(bid => puzzle.clique_of[bid.party])
+    bids = by_clique(puzzle, bids_for(puzzle, costs, prices, table))
     pick = peaceful_pick(puzzle, table, bids, edit clashes_left, 0)
     clashes += most_clashes - clashes_left
     bound -= pick.gain
@@ -74,8 +73,9 @@ spec fn gain_won(bids: [Bid], plan: [Size], table: Size) -> Int {
   bids.sum(bid => if plan.get(bid.party) == table { Int(bid.gain) } else { 0 })
 }
 
+// Each bid is from a different party, which is waiting.
 spec fn are_waiting(puzzle: Puzzle, bids: [Bid]) -> Bool {
-  every bid in bids {
+  bids.all_distinct(bid => bid.party) and every bid in bids {
     bid.party < puzzle.sizes.size and puzzle.sizes[bid.party] > 0
   }
 }
@@ -93,6 +93,7 @@ fn bids_for(puzzle: Puzzle, costs: Costs, prices: [Int], table: Size) -> List<Bi
 
   var bids = List<Bid>()
   for party, size in puzzle.sizes {
+    invariant are_waiting(puzzle, bids) and every bid in bids { bid.party < party }
     invariant every plan: List<Size> {
       seats_won(bids, plan, table)
         <= range_list(0, party).sum(each => share(puzzle.sizes, plan, table, each))
@@ -115,6 +116,16 @@ fn bids_for(puzzle: Puzzle, costs: Costs, prices: [Int], table: Size) -> List<Bi
     if gain > 0 { bids.push(Bid { party, size, gain: Size(gain) }) }
   }
 
+  bids
+}
+
+fn by_clique(puzzle: Puzzle, take bids: List<Bid>) -> List<Bid> {
+  proved require are_waiting(puzzle, bids)
+  claim are_waiting(puzzle, result)
+  claim every plan: List<Size>, table: Size { wins_the_same(old bids, result, plan, table) }
+
+  bids.sort_by(bid => puzzle.clique_of[bid.party])
+  proof permutation_distinct(bids, old bids, bid => bid.party)
   bids
 }
 
@@ -173,9 +184,12 @@ type Link { party: Size, rest: Size? }
 // Solves the knapsack problem. Of bids from one clique that are next to each other, it takes one at
 // most. It ignores that any other parties may be rivals.
 fn best_pick(puzzle: Puzzle, bids: [Bid], room: Size) -> Pick {
+  proved require are_waiting(puzzle, bids)
   claim every plan: List<Size> {
     every table: Size {
-      if seats_won(bids, plan, table) <= room { gain_won(bids, plan, table) <= result.gain }
+      if solves(puzzle, plan) and seats_won(bids, plan, table) <= room {
+        gain_won(bids, plan, table) <= result.gain
+      }
     }
   }
 
@@ -188,11 +202,20 @@ fn best_pick(puzzle: Puzzle, bids: [Bid], room: Size) -> Pick {
   var links = List<Link>()
   var done: Size = 0
   while done < bids.size {
-    invariant gains.size == room + 1 and are_best(gains, bids[..done])
+    invariant gains.size == room + 1 and are_best(puzzle, gains, bids[..done])
 
     end = end_of_clique(puzzle, bids, done)
+    choices = bids[done..end]
+    spec before = gains
     for seats in reverse 0..room + 1 {
-      for bid in bids[done..end] {
+      invariant gains.size == room + 1 and every each in 0..seats { gains[each] == before[each] }
+      invariant every each in seats..room + 1 { beats(gains[each], before, choices, each) }
+
+      for tried, bid in choices {
+        invariant gains.size == room + 1 and every each in 0..seats { gains[each] == before[each] }
+        invariant every each in seats + 1..room + 1 { beats(gains[each], before, choices, each) }
+        invariant beats(gains[seats], before, choices[..tried], seats)
+
         if bid.size <= seats and gains[seats - bid.size] + bid.gain > gains[seats] {
           gains[seats] = gains[seats - bid.size] + bid.gain
           links.push(Link { party: bid.party, rest: heads[seats - bid.size] })
@@ -201,6 +224,8 @@ fn best_pick(puzzle: Puzzle, bids: [Bid], room: Size) -> Pick {
       }
     }
 
+    proof stay_best(puzzle, before, gains, bids[..done], choices)
+    prove identical(bids[..end], bids[..done] + choices)
     done = end
   }
 
@@ -214,6 +239,9 @@ fn best_pick(puzzle: Puzzle, bids: [Bid], room: Size) -> Pick {
 }
 
 fn end_of_clique(puzzle: Puzzle, bids: [Bid], start: Size) -> Size {
+  proved require are_waiting(puzzle, bids) and start < bids.size
+  claim start < result <= bids.size and are_one_clique(puzzle, bids[start..result])
+
   clique = puzzle.clique_of[bids[start].party]
   var end = start + 1
   while end < bids.size and puzzle.clique_of[bids[end].party] == clique { end += 1 }
@@ -221,15 +249,58 @@ fn end_of_clique(puzzle: Puzzle, bids: [Bid], start: Size) -> Size {
   end
 }
 
-// No plan gains a table more from these bids than `gains` has for the seats that they take.
-spec fn are_best(gains: [Int], bids: [Bid]) -> Bool {
+// No solution gains a table more from these bids than `gains` has for the seats that they take.
+spec fn are_best(puzzle: Puzzle, gains: [Int], bids: [Bid]) -> Bool {
   every plan: List<Size> {
     every table: Size {
       every seats in 0..gains.size {
-        if seats_won(bids, plan, table) <= seats { gain_won(bids, plan, table) <= gains[seats] }
+        if solves(puzzle, plan) and seats_won(bids, plan, table) <= seats {
+          gain_won(bids, plan, table) <= gains[seats]
+        }
       }
     }
   }
+}
+
+spec fn are_one_clique(puzzle: Puzzle, bids: [Bid]) -> Bool {
+  are_waiting(puzzle, bids) and every bid in bids {
+    puzzle.clique_of[bid.party] == puzzle.clique_of[bids[0].party]
+  }
+}
+
+// With these seats, the gain is as good as the earlier bids' best, alone or with any one choice.
+spec fn beats(gain: Int, before: [Int], choices: [Bid], seats: Int) -> Bool {
+  0 <= seats < before.size and gain >= before[seats] and every bid in choices {
+    if bid.size <= seats { gain >= before[seats - bid.size] + bid.gain }
+  }
+}
+
+proof fn stay_best(puzzle: Puzzle, before: [Int], gains: [Int], earlier: [Bid], choices: [Bid]) {
+  require are_best(puzzle, before, earlier), are_one_clique(puzzle, choices)
+  require every seats in 0..gains.size { beats(gains[seats], before, choices, seats) }
+  claim are_best(puzzle, gains, earlier + choices)
+
+  prove every plan: List<Size>, table: Size {
+    if solves(puzzle, plan) { wins_one_at_most(choices, plan, table) }
+  } by {
+    one_of_a_clique(puzzle, choices, plan, table)
+  }
+}
+
+spec fn wins_one_at_most(bids: [Bid], plan: [Size], table: Size) -> Bool {
+  gain_won(bids, plan, table) == 0 or any bid in bids {
+    plan.get(bid.party) == table
+      and gain_won(bids, plan, table) == bid.gain
+      and seats_won(bids, plan, table) >= bid.size
+  }
+}
+
+proof fn one_of_a_clique(puzzle: Puzzle, bids: [Bid], plan: [Size], table: Size) {
+  require solves(puzzle, plan), are_one_clique(puzzle, bids)
+  claim wins_one_at_most(bids, plan, table)
+  decreases bids.size
+
+  if bids.size > 0 { one_of_a_clique(puzzle, bids[..bids.size - 1], plan, table) }
 }
 
 spec fn wins_the_same(bids: [Bid], fewer: [Bid], plan: [Size], table: Size) -> Bool {

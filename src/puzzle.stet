@@ -87,6 +87,7 @@ pub fn Puzzle.new(
 // party that isn't a rival of the others stays on its own.
 pub fn Puzzle.note_cliques(edit self, cliques: [List<Size>]) {
   claim identical(self, Puzzle { ..old self, clique_of: @clique_of })
+  claim every plan: List<Size> { solves(self, plan) == solves(old self, plan) }
 
   var clique_of = copy @clique_of.value
   for at, clique in cliques.sorted_by(each => -each.size) {
