@@ -125,7 +125,6 @@ fn by_clique(puzzle: Puzzle, take bids: List<Bid>) -> List<Bid> {
   claim every plan: List<Size>, table: Size { wins_the_same(old bids, result, plan, table) }
 
   bids.sort_by(bid => puzzle.clique_of[bid.party])
-  proof permutation_distinct(bids, old bids, bid => bid.party)
   bids
 }
 

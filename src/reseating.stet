@@ -136,6 +136,8 @@ fn attempt_within(
   parties = Parties(wedding, requests)
   var puzzle = to_puzzle(wedding, requests, parties)
   costs = to_costs(wedding, chart, parties)
+
+  // So if every plan costs more than the limit, every seating moves more guests than that.
   prove every seating: List<Size> {
     if works(wedding, requests, seating) {
       plan_cost(puzzle.sizes, costs, plan_of(parties, seating)) <= moves(wedding, chart, seating)
