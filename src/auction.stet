@@ -180,6 +180,9 @@ fn first_to_clash(puzzle: Puzzle, bids: [Bid], picked: [Size]) -> Size? {
 // A pick is kept as its last party, and the place in a list of the pick that this was added to.
 type Link { party: Size, rest: Size? }
 
+// `gains` and `heads` have the best pick so far for each number of seats.
+type Knapsack { gains: List<Int>, heads: List<Size?>, links: List<Link> = [] }
+
 // Solves the knapsack problem. Of bids from one clique that are next to each other, it takes one at
 // most. It ignores that any other parties may be rivals.
 fn best_pick(puzzle: Puzzle, bids: [Bid], room: Size) -> Pick {
@@ -196,45 +199,62 @@ fn best_pick(puzzle: Puzzle, bids: [Bid], room: Size) -> Pick {
     return Pick { gain: bids.sum(bid => Int(bid.gain)), parties: bids.map(bid => bid.party) }
   }
 
-  // These two have the best pick so far for each number of seats.
-  var gains = List.filled(room + 1, 0), heads = List<Size?>.filled(room + 1, none)
-  var links = List<Link>()
+  var best = Knapsack { gains: List.filled(room + 1, 0), heads: List.filled(room + 1, none) }
   var done: Size = 0
   while done < bids.size {
-    invariant gains.size == room + 1 and are_best(puzzle, gains, bids[..done])
+    invariant best.gains.size == room + 1 and are_best(puzzle, best.gains, bids[..done])
 
     end = end_of_clique(puzzle, bids, done)
-    choices = bids[done..end]
-    spec before = gains
-    for seats in reverse 0..room + 1 {
-      invariant gains.size == room + 1 and every each in 0..seats { gains[each] == before[each] }
-      invariant every each in seats..room + 1 { beats(gains[each], before, choices, each) }
-
-      for tried, bid in choices {
-        invariant gains.size == room + 1 and every each in 0..seats { gains[each] == before[each] }
-        invariant every each in seats + 1..room + 1 { beats(gains[each], before, choices, each) }
-        invariant beats(gains[seats], before, choices[..tried], seats)
-
-        if bid.size <= seats and gains[seats - bid.size] + bid.gain > gains[seats] {
-          gains[seats] = gains[seats - bid.size] + bid.gain
-          links.push(Link { party: bid.party, rest: heads[seats - bid.size] })
-          heads[seats] = links.size - 1
-        }
-      }
-    }
-
-    proof stay_best(puzzle, before, gains, bids[..done], choices)
-    prove identical(bids[..end], bids[..done] + choices)
+    spec before = best.gains
+    if end == done + 1 { best.add(bids[done]) } else { best.add_one_of(bids[done..end]) }
+    proof stay_best(puzzle, before, best.gains, bids[..done], bids[done..end])
+    prove identical(bids[..end], bids[..done] + bids[done..end])
     done = end
   }
 
-  var parties = List<Size>(), next = heads[room]
+  var parties = List<Size>(), next = best.heads[room]
   while next is some(at) {
-    parties.push(links[at].party)
-    next = links[at].rest
+    parties.push(best.links[at].party)
+    next = best.links[at].rest
   }
 
-  Pick { gain: gains[room], parties }
+  Pick { gain: best.gains[room], parties }
+}
+
+// This does what `add_one_of` would for a lone bid, in about half the time.
+inline fn Knapsack.add(edit self, bid: Bid) {
+  claim @gains.size == old @gains.size
+  claim every seats in 0..@gains.size { beats(@gains[seats], old @gains, [bid], seats) }
+
+  for seats in reverse bid.size..@gains.size { @offer(bid, seats) }
+}
+
+fn Knapsack.add_one_of(edit self, choices: [Bid]) {
+  claim @gains.size == old @gains.size
+  claim every seats in 0..@gains.size { beats(@gains[seats], old @gains, choices, seats) }
+
+  spec before = @gains
+  for seats in reverse 0..@gains.size {
+    invariant @gains.size == before.size and every each in 0..seats { @gains[each] == before[each] }
+    invariant every each in seats..@gains.size { beats(@gains[each], before, choices, each) }
+
+    for tried, bid in choices {
+      invariant @gains.size == before.size
+        and every each in 0..seats { @gains[each] == before[each] }
+      invariant every each in seats + 1..@gains.size { beats(@gains[each], before, choices, each) }
+      invariant beats(@gains[seats], before, choices[..tried], seats)
+
+      if bid.size <= seats { @offer(bid, seats) }
+    }
+  }
+}
+
+inline fn Knapsack.offer(edit self, bid: Bid, seats: Size) {
+  if @gains[seats - bid.size] + bid.gain > @gains[seats] {
+    @gains[seats] = @gains[seats - bid.size] + bid.gain
+    @links.push(Link { party: bid.party, rest: @heads[seats - bid.size] })
+    @heads[seats] = @links.size - 1
+  }
 }
 
 fn end_of_clique(puzzle: Puzzle, bids: [Bid], start: Size) -> Size {

@@ -12,7 +12,9 @@ pub type Guide {
   pub readonly cliques: List<List<Size>>,
 }
 
-// Many pairs of rivals make smaller cliques by chance, and pricing each of those slows tuning down.
+// Each clique that's priced makes more kinds of party, which slows tuning down. So that's only done
+// for a few, and not for the small ones that many pairs of rivals make by chance.
+const most_priced_cliques = 3
 const smallest_priced_clique = 8
 
 pub fn Guide.new(puzzle: Puzzle, round: Int, deadline: MonotonicTime) -> Guide {
@@ -28,7 +30,8 @@ pub fn Guide.new(puzzle: Puzzle, round: Int, deadline: MonotonicTime) -> Guide {
 }
 
 pub fn Guide.large_cliques(self) -> List<List<Size>> {
-  @cliques.filter(clique => clique.size >= smallest_priced_clique)
+  large = @cliques.filter(clique => clique.size >= smallest_priced_clique)
+  large.sorted_by(clique => -clique.size).first_items(most_priced_cliques)
 }
 
 // With a large clique, tuning may stop short unless it starts from the best price for each kind of

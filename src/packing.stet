@@ -14,6 +14,9 @@ const reach = 2
 // An auction's work grows with the tables' seats. At this many, it's about a step of the search.
 const seats_per_step = 5
 
+// Tables that average more free seats than this waste few of them, and their auctions are slow.
+const most_seats = 30
+
 // The ways to fill the room have to add up to one, so missing that costs more than any wedding's
 // moves.
 const one_roomful = Demand { amount: 1, if_short: 100_000.0, if_over: 100_000.0 }
@@ -24,6 +27,7 @@ pub data Priced { bound: Int, prices: List<Int> }
 pub fn lacks_room(puzzle: Puzzle, edit budget: Budget) -> Bool {
   claim if result { is_unsolvable(puzzle) }
 
+  if puzzle.room.sum() > most_seats * puzzle.room.size { return false }
   free = List.filled(puzzle.sizes.size, List.filled(puzzle.room.size, Size(0)))
   start = List.filled(puzzle.sizes.size, reach * per_move)
   price_kinds(puzzle, free, 0, start, edit budget).bound > 0

@@ -83,14 +83,14 @@ pub fn Puzzle.new(
   Puzzle { sizes, room, allowed, rivals: Frozen.of(rivals), clique_of }
 }
 
-// A party counts as one of the largest clique that it's in. The cliques are only suggestions, so a
+// A party counts as one of the first clique that it's in. The cliques are only suggestions, so a
 // party that isn't a rival of the others stays on its own.
 pub fn Puzzle.note_cliques(edit self, cliques: [List<Size>]) {
   claim identical(self, Puzzle { ..old self, clique_of: @clique_of })
   claim every plan: List<Size> { solves(self, plan) == solves(old self, plan) }
 
   var clique_of = copy @clique_of.value
-  for at, clique in cliques.sorted_by(each => -each.size) {
+  for at, clique in cliques {
     number = @sizes.size + at
     for party in clique {
       if clique_of[party] != party { continue }

@@ -405,3 +405,9 @@ for seed in range(20):
     wedding.order = seed
     moved = wedding.expect_changes(wedding.hidden, limit="1s")[1]
     assert moved < len(wedding.hidden) / 2, (seed, moved, len(wedding.hidden))
+
+# Many long `apart` lines that the old chart already honors don't slow it down.
+wedding = with_late_hosts([8] * 248, [[1, 1, 1, 2, 3]] * 248, [0] * 248)
+firsts = [members[0] for at in range(5) for members in wedding.households[at::5]]
+wedding.requests = ["apart: " + ", ".join(firsts[at : at + 8]) for at in range(0, len(firsts), 8)]
+assert wedding.expect_changes(wedding.hidden, limit="5s") == (0, 0)
