@@ -67,6 +67,8 @@ None.
 - If no seating exists, `--keep` doesn't change the answer. But the old chart still has to be readable.
 - In an old chart, `Table` and `Changes:` need their capitals, and any kind of space indents a line. A
   row with a blank name or a second colon is a mistake, and so is a row above the first table.
+- An indented line in an old chart is a mistake if it would otherwise be a heading, and what follows its
+  colon begins with `N of N seat`, in lower case. The numbers may have commas. Only that line is blamed.
 - A doubtful name in an old chart isn't refused. So `Ann & Bob` there is one guest, who's listed as
   gone, while Ann and Bob are new. A chart has no comments either.
 - An old chart's mistakes are only reported once the wedding file is right.
