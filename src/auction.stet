@@ -233,17 +233,8 @@ fn Knapsack.add_one_of(edit self, choices: [Bid]) {
   claim @gains.size == old @gains.size
   claim every seats in 0..@gains.size { beats(@gains[seats], old @gains, choices, seats) }
 
-  spec before = @gains
   for seats in reverse 0..@gains.size {
-    invariant @gains.size == before.size and every each in 0..seats { @gains[each] == before[each] }
-    invariant every each in seats..@gains.size { beats(@gains[each], before, choices, each) }
-
-    for tried, bid in choices {
-      invariant @gains.size == before.size
-        and every each in 0..seats { @gains[each] == before[each] }
-      invariant every each in seats + 1..@gains.size { beats(@gains[each], before, choices, each) }
-      invariant beats(@gains[seats], before, choices[..tried], seats)
-
+    for bid in choices {
       if bid.size <= seats { @offer(bid, seats) }
     }
   }

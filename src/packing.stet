@@ -24,8 +24,8 @@ const one_roomful = Demand { amount: 1, if_short: 100_000.0, if_over: 100_000.0 
 // If no auction was held, the bound is as low as can be.
 pub data Priced { bound: Int, prices: List<Int> }
 
-// If no party costs anything, a bound above 0 means that there's no solution. The prices
-// then range from 0 up.
+// If no party costs anything, a bound above 0 means that there's no solution. The prices start
+// where the largest shift down takes them to 0.
 pub fn lacks_room(puzzle: Puzzle, edit budget: Budget) -> Bool {
   claim if result { is_unsolvable(puzzle) }
 

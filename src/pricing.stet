@@ -112,6 +112,7 @@ fn adjusted(kinds: Kinds, prices: [Int], neglect: [F64], rise: F64, pull: F64) -
   })
 }
 
+// How strongly one kind pulls on the prices of another.
 fn likeness(a: Kind, b: Kind) -> F64 {
   F64(Int(a == b) + Int(a.size == b.size) + Int(a.clique is not none and a.clique == b.clique))
     / 2.0
