@@ -740,3 +740,152 @@ test "a host for each table can leave too little room for families" {
       """,
   }
 }
+
+test "a file that is typed loosely is read, and its names are printed as they were listed"
+    with scenarios {
+  lines: List<Text> = [
+    "\u{FEFF}# The room, as booked",
+    "table Spare: 0",
+    "table Lawn: 1200 seats, bride’s side, ramp # outdoors",
+    "table Nook: 1 seat",
+    "",
+    "guests: Cy plus one, Guest #1, Di O’Neil",
+    "household Lee: Ann Lee, Bob Lee",
+    "NEEDS bride's side: ann  lee",
+    "needs ramp: Bob Lee, Cy plus one, guest #1",
+    "apart: di o'neil, Bob Lee",
+    "",
+  ]
+  expect_answer(lines.join("\r\n"), 0, """
+    Table Spare: 0 of 0 seats
+
+    Table Lawn: 4 of 1,200 seats (bride’s side, ramp)
+      Lee: Ann Lee, Bob Lee
+      Cy plus one
+      Guest #1
+
+    Table Nook: 1 of 1 seat
+      Di O’Neil
+
+    """)
+}
+
+test "with no time at all, even an easy wedding isn't decided" with scenarios {
+  with_tool(() => {
+    write_file("wedding", "table A: 2\nguests: Ann, Bob\n")
+    expect run_command("wedding --time-limit 0s") == CommandResult {
+      exit_code: 3,
+      stdout: """
+        The search ran out of time after 0s.
+        It didn't find a seating, and it didn't prove that there's none.
+        To search for longer, raise --time-limit.
+
+        """,
+    }
+  })
+}
+
+test "no request is blamed if a household is too large for every table" with scenarios {
+  wedding = """
+    table A: 3
+    table B: 3
+    household Lee: Ann, Bob, Cy, Di
+    guests: Eve
+    apart: Ann, Eve
+    """
+  expect_answer(wedding, 1, """
+    No seating is possible, even with no requests.
+    There are enough seats, but not without splitting a household.
+    Household Lee has 4 guests, and no table is that large.
+
+    """)
+}
+
+test "a feature is matched whole, and a conflict quotes a line without its comment" with scenarios {
+  wedding = """
+    table Garden: 2, ramp
+    table Window: 6, ramp and shade
+    household Lee: Ann, Bob
+    guests: Cy, Di, Eve
+    needs ramp: Ann
+    together: Di, Eve
+    needs ramp: Cy # uses a walker
+    """
+  expect_answer(wedding, 1, """
+    No seating is possible. Given the households and tables, these 2 requests can't all be met:
+
+      line 5: needs ramp: Ann
+      line 7: needs ramp: Cy
+
+    Drop any one, and the rest of these can be met. Other conflicts may remain.
+
+    Bear in mind:
+      household Lee: Ann, Bob
+      "ramp" is at table Garden (2 seats)
+
+    """)
+}
+
+test "requests that name a declined guest can still conflict over the others" with scenarios {
+  wedding = """
+    table A: 4
+    table B: 4
+    guests: Ann, Cy, Di
+    apart: Ann, Cy, Di
+    together: Di, Ann, Cy
+    declined: Ann
+    """
+  expect_answer(wedding, 1, """
+    No seating is possible. Given the households and tables, these 2 requests can't all be met:
+
+      line 4: apart: Ann, Cy, Di
+      line 5: together: Di, Ann, Cy
+
+    Drop any one, and the rest of these can be met. Other conflicts may remain.
+
+    """)
+}
+
+test "a renamed table's guests move, and a guest with a note or on a heading's line is new"
+    with scenarios {
+  wedding = """
+    table Terrace: 2
+    table Window: 3
+    household Lee: Ann, Bob
+    guests: Cy, Di, Eve
+    apart: Ann, Eve
+    """
+  old_chart = """
+    Table Garden: 2 of 2 seats
+      Lee: Ann, Bob
+
+    Table Window: Di
+      Cy (vegan)
+      Eve
+    """
+  expect_kept(wedding, old_chart, 0, """
+    Table Terrace: 2 of 2 seats
+      Lee: Ann, Bob
+
+    Table Window: 3 of 3 seats
+      Cy
+      Di
+      Eve
+
+    Changes: 2 guests moved, the fewest possible.
+      Ann: from Garden to Terrace
+      Bob: from Garden to Terrace
+      Cy: new, at Window
+      Di: new, at Window
+      Cy (vegan): gone, was at Window
+
+    """)
+}
+
+test "seats that are written with a comma exit with 2" with scenarios {
+  with_tool(() => {
+    advice = "write the seats as one number with no comma in it, as in \"1200 seats\""
+    write_file("x", "guests: Ann\ntable Hall: 1,200 seats\n")
+    expect run_command("x") == refusal("seater: x:2: {advice}\n")
+  })
+}
