@@ -1,9 +1,9 @@
 // People don't always type as README.md says. Such a file may be refused, but it mustn't be read as
-// some other wedding than the one that they meant.
+// some other wedding than the one that they meant. These weddings get no requests, since one that
+// names a misread guest would give the slip away.
 import random
 import unicode
-import ./model { random_wedding }
-import ./typist { type_out, with_awkward_names }
+import ./typist { type_out, awkward_wedding }
 import ./wedding { Wedding }
 import ./wedding_file
 
@@ -15,11 +15,6 @@ fn expect_meant_or_refused(text: Str, meant: Wedding) {
   }
 
   expect file.wedding == meant
-}
-
-// It gets no requests, since one that names a misread guest would give the slip away.
-fn any_wedding(edit rng: random.Rng) -> Wedding {
-  with_awkward_names(edit rng, random_wedding(edit rng))
 }
 
 const characters: List<Char> =
@@ -35,7 +30,7 @@ const list_marks: List<Text> = characters
 
 test "whatever is typed for a comma, nothing in the list is lost" (seed: u32) {
   var rng = random.new(seed)
-  wedding = any_wedding(edit rng)
+  wedding = awkward_wedding(edit rng)
   lines = type_out(edit rng, wedding, []).text.lines().map(line => Text(line))
   for at, line in lines {
     (before, some(after)) = line.cut_last(',') else continue
@@ -55,7 +50,7 @@ test "a name that's marked as going on past a comma isn't cut in two" (seed: u32
   var rng = random.new(seed)
   (open, close) = each(("(", ")"), ("[", "]"), ("（", "）"), ("\"", "\""), ("“", "”"))
   suffixes: List<Text> = ["Jr.", "Jr", "JR.", "Sr.", "II", "III", "IV", "Esq.", "MD", "Ph.D."]
-  var wedding = any_wedding(edit rng)
+  var wedding = awkward_wedding(edit rng)
   guest = rng.below(wedding.guests.size)
   name = copy wedding.guests[guest]
   var forms: List<Text> = ["{open}Roy, {name}{close}", "{name} {open}vegan, no nuts{close}"]
@@ -68,7 +63,7 @@ test "a name that's marked as going on past a comma isn't cut in two" (seed: u32
 
 test "however a comment is spaced, none of it gets into the wedding" (seed: u32) {
   var rng = random.new(seed)
-  wedding = any_wedding(edit rng)
+  wedding = awkward_wedding(edit rng)
   lines = type_out(edit rng, wedding, []).text.lines().map(line => Text(line))
   words: List<Text> = ["ramp", "Flo", "2nd", "by the door", "diet: vegan", "3 more", "(maybe)", "#"]
   for at, line in lines {
@@ -83,7 +78,7 @@ test "however a comment is spaced, none of it gets into the wedding" (seed: u32)
 
 // Gives some guest each of these names in turn. The line that lists them has to be refused.
 fn expect_no_single_seat(edit rng: random.Rng, names: [Text]) {
-  var wedding = any_wedding(edit rng)
+  var wedding = awkward_wedding(edit rng)
   wedding.guests[rng.below(wedding.guests.size)] = "~"
   text = type_out(edit rng, wedding, []).text
   line = text.cut('~').0.count("\n") + 1

@@ -1,8 +1,7 @@
 import random
-import ./model { random_wedding }
 import ./report { report }
 import ./solver { solve }
-import ./typist { with_awkward_names }
+import ./typist { awkward_wedding }
 import ./wedding_file
 
 const plan = "table Garden: 4\ntable Bride's: 4\nhousehold Lee: Ann Lee, Bob\nguests: Cy"
@@ -87,7 +86,7 @@ test "a chart needs a table, but no guests" {
 
 test "every chart that's printed is read back" (seed: u32) {
   var rng = random.new(seed)
-  wedding = with_awkward_names(edit rng, random_wedding(edit rng))
+  wedding = awkward_wedding(edit rng)
   :seated(seating) = solve(wedding, [], 1m) else return
   var table_of = Map<Text, Text>()
   for guest, at in seating { table_of[wedding.guests[guest]] = wedding.tables[at].name }
@@ -98,7 +97,7 @@ test "however a printed line is indented, each guest keeps their table or that l
   seed: u32,
 ) {
   var rng = random.new(seed)
-  var wedding = with_awkward_names(edit rng, random_wedding(edit rng))
+  var wedding = awkward_wedding(edit rng)
   for edit table in wedding.tables { table.seats += rng.below(1 << rng.below(24)) }
   :seated(seating) = solve(wedding, [], 1m) else return
   printed = report(wedding, :seated(seating), 1m)

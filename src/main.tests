@@ -4,12 +4,11 @@ import system { FakeDisk, FakeEnv, FakeStdin, FakeStdout }
 import server/scenarios { CommandResult, run_command, write_file }
 import ./conflict { Conflict }
 import ./model {
-  has_seating, random_chart, random_declines, random_requests, random_wedding, with_odd_tables,
-  without_guests,
+  has_seating, random_chart, random_declines, random_requests, with_odd_tables, without_guests,
 }
 import ./printout { expect_good_changes, expect_good_chart, expect_true_conflict }
 import ./ticking { TickingClock }
-import ./typist { type_chart, type_out, with_awkward_names }
+import ./typist { type_chart, type_out, awkward_wedding }
 
 const plan = """
   table Garden: 3, near exit
@@ -62,7 +61,7 @@ test "what's printed is true of the wedding that was typed" (seed: u32) with sce
   with_tool(() => {
     var rng = random.new(seed)
     for round in 0..8 {
-      var wedding = with_awkward_names(edit rng, random_wedding(edit rng))
+      var wedding = awkward_wedding(edit rng)
       if round >= 5 { wedding = with_odd_tables(edit rng, wedding) }
       typed = type_out(edit rng, wedding, random_requests(edit rng, wedding))
       result = run_command("-", input: typed.text)
@@ -83,7 +82,7 @@ test "with an old chart, what's printed is true, and can be the next chart" (see
   with_tool(() => {
     var rng = random.new(seed)
     for round in 0..6 {
-      var wedding = with_awkward_names(edit rng, random_wedding(edit rng))
+      var wedding = awkward_wedding(edit rng)
       if round >= 4 { wedding = with_odd_tables(edit rng, wedding) }
       typed = type_out(edit rng, wedding, random_requests(edit rng, wedding))
       old_chart = random_chart(edit rng, wedding)
@@ -620,7 +619,7 @@ test "what's printed is true of those who haven't declined" (seed: u32) with sce
   with_tool(() => {
     var rng = random.new(seed)
     for _ in 0..4 {
-      var invited = with_awkward_names(edit rng, random_wedding(edit rng))
+      var invited = awkward_wedding(edit rng)
       declined = random_declines(edit rng, edit invited)
       typed = type_out(edit rng, invited, random_requests(edit rng, invited), declined)
       (wedding, requests) = without_guests(invited, typed.requests, declined)

@@ -70,8 +70,8 @@ pub fn random_requests(edit rng: random.Rng, wedding: Wedding) -> List<Request> 
 // Returns the names of some guests, or now and then all of them. Most take a seat away with them,
 // so that the room is still tight.
 pub fn random_declines(edit rng: random.Rng, edit wedding: Wedding) -> List<Text> {
-  share = if rng.chance(0.8) { 0.25 } else { 0.7 }
-  declined = wedding.guests.filter(_ => rng.chance(share))
+  likelihood = if rng.chance(0.8) { 0.25 } else { 0.7 }
+  declined = wedding.guests.filter(_ => rng.chance(likelihood))
   for _ in declined {
     edit table = wedding.tables[rng.below(wedding.tables.size)]
     if table.seats > 0 and rng.chance(0.7) { table.seats -= 1 }

@@ -3,6 +3,7 @@
 import random
 import unicode
 import ./chart_file { OldChart }
+import ./model { random_wedding }
 import ./wedding { Household, Request, Table, Wedding }
 
 // These are all different, but they look like each other, or like other parts of a line.
@@ -13,7 +14,8 @@ const names: List<Text> = [
 
 // Guests, households and tables draw on the same names, except that a guest can't be called just a
 // number. Some guests become households of one.
-pub fn with_awkward_names(edit rng: random.Rng, take wedding: Wedding) -> Wedding {
+pub fn awkward_wedding(edit rng: random.Rng) -> Wedding {
+  var wedding = random_wedding(edit rng)
   for guest in 0..wedding.guests.size {
     if wedding.households.all(each => not each.members.has(guest)) and rng.chance(0.2) {
       wedding.households.push(Household { name: "", members: [guest] })

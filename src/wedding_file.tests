@@ -1,7 +1,7 @@
 import printf
 import random
-import ./model { random_declines, random_requests, random_wedding, without_guests }
-import ./typist { type_out, with_awkward_names }
+import ./model { random_declines, random_requests, without_guests }
+import ./typist { type_out, awkward_wedding }
 
 const every_kind = """
   # Requests may come before the guests that they name.
@@ -41,7 +41,7 @@ test "every kind of line is read" {
 test "every table, seat, guest and request is read as it was written" (seed: u32) {
   var rng = random.new(seed)
   for _ in 0..10 {
-    var wedding = with_awkward_names(edit rng, random_wedding(edit rng))
+    var wedding = awkward_wedding(edit rng)
     for edit table in wedding.tables { table.seats = rng.below(1 << rng.below(56)) }
     typed = type_out(edit rng, wedding, random_requests(edit rng, wedding))
     expect parse(typed.text) == WeddingFile { wedding, requests: typed.requests }
@@ -51,7 +51,7 @@ test "every table, seat, guest and request is read as it was written" (seed: u32
 test "declining guests is like deleting their names, wherever the lines are" (seed: u32) {
   var rng = random.new(seed)
   for _ in 0..10 {
-    var invited = with_awkward_names(edit rng, random_wedding(edit rng))
+    var invited = awkward_wedding(edit rng)
     declined = random_declines(edit rng, edit invited)
     typed = type_out(edit rng, invited, random_requests(edit rng, invited), declined)
     (wedding, requests) = without_guests(invited, typed.requests, declined)
@@ -99,7 +99,7 @@ fn each_text(file: WeddingFile) -> List<Text> {
 
 test "invisible characters anywhere in a file change nothing that shows" (seed: u32) {
   var rng = random.new(seed)
-  wedding = with_awkward_names(edit rng, random_wedding(edit rng))
+  wedding = awkward_wedding(edit rng)
   typed = type_out(edit rng, wedding, random_requests(edit rng, wedding))
   var text = ""
   for c in typed.text.chars {
