@@ -1,9 +1,9 @@
-import ./chart_file
+import ./reading { read_chart }
 import ./wedding_file
 
 fn changes_from(text: Str, seating: [Size]) -> List<Change> {
   wedding = wedding_file.parse("table A: 4\ntable B: 4\nguests: Cy\nhousehold L: Ann, Bob").wedding
-  list(wedding, chart_file.parse(text, wedding) else panic("it has no tables"), seating)
+  list(wedding, read_chart(text, wedding), seating)
 }
 
 test "a guest who's at a table of the same name hasn't moved, wherever that table is listed" {

@@ -1,23 +1,15 @@
 import random
+import ./reading { mistakes_in, read_chart }
 import ./report { report }
 import ./solver { solve }
 import ./typist { awkward_wedding }
 import ./wedding_file
 
-const plan = "table Garden: 4\ntable Bride's: 4\nhousehold Lee: Ann Lee, Bob\nguests: Cy"
+const sample = "table Garden: 4\ntable Bride's: 4\nhousehold Lee: Ann Lee, Bob\nguests: Cy"
 
-fn places_in(text: Str, wedding_text: Str = plan) -> List<Text> {
-  chart = parse(text, wedding_file.parse(wedding_text).wedding) else panic("it has no tables")
+fn places_in(text: Str, wedding_text: Str = sample) -> List<Text> {
+  chart = read_chart(text, wedding_file.parse(wedding_text).wedding)
   chart.table_of.map((guest, table) => "{guest} at {table}")
-}
-
-fn mistakes_in(text: Str) -> List<Text> {
-  wedding = wedding_file.parse(plan).wedding
-  _ = parse(text, wedding) catch mistakes {
-    return mistakes.all.map(mistake => "{mistake.line}: {mistake.message}")
-  }
-
-  []
 }
 
 test "guests come in the chart's order, and names are spelled as the wedding spells them" {
@@ -33,7 +25,7 @@ test "guests come in the chart's order, and names are spelled as the wedding spe
 }
 
 test "a declined guest is spelled as the guest list spells them" {
-  expect places_in("Table 1:\n  ann lee", "{plan}\ndeclined: ANN LEE") == ["Ann Lee at 1"]
+  expect places_in("Table 1:\n  ann lee", "{sample}\ndeclined: ANN LEE") == ["Ann Lee at 1"]
 }
 
 test "an editor's marks, spaces and line endings change nothing" {
@@ -53,18 +45,21 @@ test "a name that was printed without its control character still matches" {
 
 test "any other line is a mistake" {
   line = each("Cy", "table 2: 4", "Table 2", "Table :", "Table: 2", "Tables 2:", "# 2", "Changes")
-  expect mistakes_in("Table 1:\n{line}")
+  expect mistakes_in(sample, chart: "Table 1:\n{line}")
     == ["2: expected a line like \"Table Garden:\", or indented guests"]
-  expect mistakes_in("Table 1:\n  {each("Lee:", "Bob,", "Bob,, Cy", "Lee: Bob Ng: Cy")}")
-    == ["2: expected guests like \"Cy\" or \"Lee: Ann, Bob\""]
-  expect mistakes_in("\n  Cy\nTable 1:") == ["2: these guests aren't under any table"]
-  expect mistakes_in("Table 1: 1 of 1 seat\r  Cy")
+  expect mistakes_in(
+    sample,
+    chart: "Table 1:\n  {each("Lee:", "Bob,", "Bob,, Cy", "Lee: Bob Ng: Cy")}",
+  ) == ["2: expected guests like \"Cy\" or \"Lee: Ann, Bob\""]
+  expect mistakes_in(sample, chart: "\n  Cy\nTable 1:")
+    == ["2: these guests aren't under any table"]
+  expect mistakes_in(sample, chart: "Table 1: 1 of 1 seat\r  Cy")
     == ["1: there's an unusual line break here: save the file with LF or CR LF line endings"]
 }
 
 test "an indented line is only a heading if it has a table's name and a count" {
   count = each("2 of 4 seats", "1 of 1 seat", "1,001 of 2,000 seats (ramp)", "2 of 4 seats, full")
-  expect mistakes_in("Table 1:\n Table 2: {count}")
+  expect mistakes_in(sample, chart: "Table 1:\n Table 2: {count}")
     == ["2: a table's heading can't be indented: remove the space before it"]
   guest = each("Cy", "2 of 4", "Two of 4 seats", "2 of 4 Seatons")
   expect places_in("Table 1:\n  Table Tennis: {guest}") == ["{guest} at 1"]
@@ -72,15 +67,16 @@ test "an indented line is only a heading if it has a table's name and a count" {
 }
 
 test "no guest or table can be listed twice, even one that's gone" {
-  expect mistakes_in("Table Band:\n  Cy\n  Zed, zed\nTable BAND:\n  Lee: Bob, cy") == [
-    "3: guest \"zed\" is already on line 3",
-    "4: table \"BAND\" is already on line 1",
-    "5: guest \"cy\" is already on line 2",
-  ]
+  expect mistakes_in(sample, chart: "Table Band:\n  Cy\n  Zed, zed\nTable BAND:\n  Lee: Bob, cy")
+    == [
+      "3: guest \"zed\" is already on line 3",
+      "4: table \"BAND\" is already on line 1",
+      "5: guest \"cy\" is already on line 2",
+    ]
 }
 
 test "a chart needs a table, but no guests" {
-  expect parse(each("", " \n", "Changes:\nTable 1:"), wedding_file.parse(plan).wedding) is none
+  expect parse(each("", " \n", "Changes:\nTable 1:"), wedding_file.parse(sample).wedding) is none
   expect places_in("Table 1:") == []
 }
 

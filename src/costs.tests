@@ -1,4 +1,4 @@
-import ./chart_file
+import ./reading { read_chart }
 import ./wedding_file
 
 test "a party costs one for each guest who had another table, and new guests are free" {
@@ -10,8 +10,7 @@ test "a party costs one for each guest who had another table, and new guests are
     guests: Di, Ed, Flo
     together: Flo, Ann
     """)
-  chart = chart_file.parse("Table 1:\n Ann, Bob, Zed\nTable 2:\n Flo\nTable 4:\n Di", file.wedding)
-    else panic("it has no tables")
+  chart = read_chart("Table 1:\n Ann, Bob, Zed\nTable 2:\n Flo\nTable 4:\n Di", file.wedding)
   expect to_costs(file.wedding, chart, Parties(file.wedding, file.requests))
     == [[1, 2, 3], [1, 1, 1], [0, 0, 0]]
 }

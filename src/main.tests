@@ -7,10 +7,11 @@ import ./model {
   has_seating, random_chart, random_declines, random_requests, with_odd_tables, without_guests,
 }
 import ./printout { expect_good_changes, expect_good_chart, expect_true_conflict }
+import ./reading { read_chart }
 import ./ticking { TickingClock }
 import ./typist { type_chart, type_out, awkward_wedding }
 
-const plan = """
+const sample = """
   table Garden: 3, near exit
   table Hall: 2
   household Lee: Ann, Bob
@@ -19,7 +20,7 @@ const plan = """
   together: Cy, Ed
   """
 
-const chart = """
+const sample_chart = """
   Table Garden: 3 of 3 seats (near exit)
     Lee: Ann, Bob
     Di
@@ -31,19 +32,19 @@ const chart = """
   """
 
 fn with_tool(scene: fn()) {
-  scenarios.run(main, autostart: false, files: [("plan", plan)], scene)
+  scenarios.run(main, autostart: false, files: [("sample", sample)], scene)
 }
 
 test "a chart is printed, from a file or standard input" with scenarios {
   with_tool(() => {
-    expect run_command("plan") == CommandResult { stdout: chart }
-    expect run_command("-", input: plan) == CommandResult { stdout: chart }
+    expect run_command("sample") == CommandResult { stdout: sample_chart }
+    expect run_command("-", input: sample) == CommandResult { stdout: sample_chart }
   })
 }
 
 test "a conflict is named, and exits with 1" with scenarios {
   with_tool(() => {
-    result = run_command("-", input: "{plan}\napart: Cy, Di\napart: Ed, Cy")
+    result = run_command("-", input: "{sample}\napart: Cy, Di\napart: Ed, Cy")
     expect result.exit_code == 1 and result.stderr == ""
     expect result.stdout.lines().filter(line => line.starts_with("  line"))
       == ["  line 6: together: Cy, Ed", "  line 8: apart: Ed, Cy"]
@@ -105,7 +106,7 @@ test "with an old chart, what's printed is true, and can be the next chart" (see
 test "running out of time has its own exit codes" with scenarios {
   expect exit_for(:impossible(Conflict { requests: [], is_trimmed: false })).code == 4
   with_tool(() => {
-    result = run_command("plan --time-limit 0s")
+    result = run_command("sample --time-limit 0s")
     expect result.exit_code == 3 and result.stdout.starts_with("The search ran out of time")
   })
 }
@@ -113,7 +114,7 @@ test "running out of time has its own exit codes" with scenarios {
 // A scene's clock stands still while main computes, so this calls it directly.
 fn run_against_the_clock(input: Str, limit: Duration, arguments: [Text] = ["-"]) -> CommandResult {
   var disk = FakeDisk.new()
-  disk.files["plan"] = copy plan.bytes
+  disk.files["sample"] = copy sample.bytes
   with Clock = TickingClock(),
       Env = FakeEnv { arguments: arguments + ["--time-limit", "{limit}"], trusts_arguments: true },
       Fs, Disk, FileInfo, FileControl = take disk,
@@ -125,7 +126,7 @@ fn run_against_the_clock(input: Str, limit: Duration, arguments: [Text] = ["-"])
 }
 
 test "as the time limit grows, the exit code goes from 3 to 4 to 1, and the words agree" {
-  text = "{plan}\napart: Cy, Di\napart: Ed, Cy"
+  text = "{sample}\napart: Cy, Di\napart: Ed, Cy"
   file = wedding_file.parse(text)
   var exit_codes = List<Int>()
   for ms in 0..1000 {
@@ -148,11 +149,11 @@ test "as the time limit grows, the exit code goes from 3 to 4 to 1, and the word
 
 test "with an old chart, the exit code goes from 3 to 6 to 0, and the words agree" {
   text = "Table Hall:\n  Ann, Bob, Di\nTable Garden:\n  Cy, Zed"
-  file = wedding_file.parse(plan)
-  old_chart = chart_file.parse(text, file.wedding) else panic("it has no tables")
+  file = wedding_file.parse(sample)
+  old_chart = read_chart(text, file.wedding)
   var exit_codes = List<Int>()
   for ms in 0..1000 {
-    result = run_against_the_clock(text, Duration.from_ms(ms), ["plan", "--keep", "-"])
+    result = run_against_the_clock(text, Duration.from_ms(ms), ["sample", "--keep", "-"])
     exit_codes.push(result.exit_code)
     if result.exit_code == 3 {
       expect result.stdout.starts_with("The search ran out of time")
@@ -178,7 +179,7 @@ fn refusal(messages: Str) -> CommandResult { CommandResult { exit_code: 2, stder
 test "a file that can't be used exits with 2" with scenarios {
   with_tool(() => {
     expect run_command("x") == refusal("seater: \"x\": no such file or folder\n")
-    write_file("x", "{plan}\napart: Al, Cy\napart: Cy")
+    write_file("x", "{sample}\napart: Al, Cy\napart: Cy")
     expect run_command("x") == refusal("""
       seater: x:7: there's no guest named "Al"
       seater: x:8: "apart" needs at least two guests
@@ -196,21 +197,22 @@ test "the help shows the file's layout, and a bad command line exits with 2" wit
     expect run_command("--help").stdout.contains("household Lee: Ann Lee, Bob Lee")
     expect run_command("--help").stdout.contains("declined: Di")
     expect run_command("").exit_code == 2
-    expect run_command("plan --time-limit soon").exit_code == 2
+    expect run_command("sample --time-limit soon").exit_code == 2
   })
 }
 
 test "an old chart that can't be used exits with 2" with scenarios {
   with_tool(() => {
-    expect run_command("plan --keep x") == refusal("seater: \"x\": no such file or folder\n")
+    expect run_command("sample --keep x") == refusal("seater: \"x\": no such file or folder\n")
     write_file(
       "x",
       "Table Garden: 2 of 4 seats\n  Ann\n  Bob\n\nTable Window: 0 of 4 seats\n  ann\n",
     )
-    expect run_command("plan --keep x")
+    expect run_command("sample --keep x")
       == refusal("seater: x:6: guest \"ann\" is already on line 2\n")
-    expect run_command("plan --keep -", input: "\n") == refusal("seater: -: there are no tables\n")
-    both = run_command("- --keep -", input: plan)
+    expect run_command("sample --keep -", input: "\n")
+      == refusal("seater: -: there are no tables\n")
+    both = run_command("- --keep -", input: sample)
     expect both.exit_code == 2 and both.stdout == "" and both.stderr.contains("can't both be -")
   })
 }

@@ -1,6 +1,7 @@
 import printf
 import random
 import ./model { random_declines, random_requests, without_guests }
+import ./reading { mistakes_in }
 import ./typist { type_out, awkward_wedding }
 
 const every_kind = """
@@ -14,14 +15,6 @@ const every_kind = """
   apart: Bob, Cy, Di
   needs near exit: Di
   """
-
-fn mistakes_in(text: Str) -> List<Text> {
-  _ = parse(text) catch mistakes {
-    return mistakes.all.map(mistake => "{mistake.line}: {mistake.message}")
-  }
-
-  []
-}
 
 test "every kind of line is read" {
   file = parse(every_kind)
