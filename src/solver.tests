@@ -21,7 +21,12 @@ fn expect_true(wedding: Wedding, requests: [Request], answer: Answer) {
 }
 
 fn is_final(answer: Answer) -> Bool {
-  answer is :seated(_) or (answer is :impossible(conflict) and conflict.is_trimmed)
+  match answer {
+    :seated(_) => true
+    :reseated(found) => found.is_fewest
+    :impossible(conflict) => conflict.is_trimmed
+    :out_of_time => false
+  }
 }
 
 test "given time, every small wedding gets a chart or a trimmed conflict" (seed: u32) {
@@ -99,7 +104,7 @@ test "with an old chart too, the limit stops the work promptly and changes no fi
       start = Clock.monotonic()
       answer = solve(wedding, requests, Duration.from_ms(limit), chart)
       expect Clock.monotonic() - start <= Duration.from_ms(limit + 6)
-      if is_final(answer) or (answer is :reseated(found) and found.is_fewest) {
+      if is_final(answer) {
         expect answer == unhurried
         break
       }
