@@ -11,7 +11,7 @@ import ./reading { read_chart }
 import ./ticking { TickingClock }
 import ./typist { type_chart, type_out, awkward_wedding }
 
-const sample = """
+pub const sample = """
   table Garden: 3, near exit
   table Hall: 2
   household Lee: Ann, Bob
@@ -31,8 +31,47 @@ const sample_chart = """
 
   """
 
-fn with_tool(scene: fn()) {
+// The machine starts with the sample in a file called "sample".
+pub fn with_tool(scene: fn()) {
   scenarios.run(main, autostart: false, files: [("sample", sample)], scene)
+}
+
+pub fn expect_answer(wedding: Str, exit_code: u8, stdout: Str) {
+  with_tool(() => {
+    expect run_command("-", input: wedding) == CommandResult { exit_code, stdout }
+  })
+}
+
+// Either file may be standard input.
+pub fn expect_kept(wedding: Str, old_chart: Str, exit_code: u8, stdout: Str) {
+  with_tool(() => {
+    write_file("wedding", wedding)
+    write_file("chart", old_chart)
+    expected = CommandResult { exit_code, stdout }
+    expect run_command("wedding --keep chart") == expected
+    expect run_command("wedding --keep -", input: old_chart) == expected
+    expect run_command("- --keep chart", input: wedding) == expected
+  })
+}
+
+pub fn refusal(messages: Str) -> CommandResult { CommandResult { exit_code: 2, stderr: messages } }
+
+// A scene's clock stands still while main computes, so this calls it directly.
+pub fn run_against_the_clock(
+  input: Str,
+  limit: Duration,
+  arguments: [Text] = ["-"],
+) -> CommandResult {
+  var disk = FakeDisk.new()
+  disk.files["sample"] = copy sample.bytes
+  with Clock = TickingClock(),
+      Env = FakeEnv { arguments: arguments + ["--time-limit", "{limit}"], trusts_arguments: true },
+      Fs, Disk, FileInfo, FileControl = take disk,
+      Stdin = FakeStdin(input),
+      Stdout = FakeStdout() {
+    exit_code = main()
+    CommandResult { exit_code, stdout: Stdout.out.utf8_lossy() }
+  }
 }
 
 test "a chart is printed, from a file or standard input" with scenarios {
@@ -78,51 +117,12 @@ test "what's printed is true of the wedding that was typed" (seed: u32) with sce
   })
 }
 
-test "with an old chart, what's printed is true, and can be the next chart" (seed: u32)
-    with scenarios {
-  with_tool(() => {
-    var rng = random.new(seed)
-    for round in 0..6 {
-      var wedding = awkward_wedding(edit rng)
-      if round >= 4 { wedding = with_odd_tables(edit rng, wedding) }
-      typed = type_out(edit rng, wedding, random_requests(edit rng, wedding))
-      old_chart = random_chart(edit rng, wedding)
-      write_file("wedding", typed.text)
-      result = run_command("wedding --keep -", input: type_chart(edit rng, wedding, old_chart))
-      if not has_seating(wedding, typed.requests) {
-        expect result == run_command("wedding")
-        continue
-      }
-
-      expect result.exit_code == 0 and result.stderr == ""
-      expect_good_changes(wedding, typed.requests, old_chart, result.stdout, is_fewest: true)
-      top = result.stdout.cut_text("\nChanges:").0
-      expect run_command("wedding --keep -", input: result.stdout)
-        == CommandResult { stdout: "{top}\nChanges: 0 guests moved, the fewest possible.\n" }
-    }
-  })
-}
-
 test "running out of time has its own exit codes" with scenarios {
   expect exit_for(:impossible(Conflict { requests: [], is_trimmed: false })).code == 4
   with_tool(() => {
     result = run_command("sample --time-limit 0s")
     expect result.exit_code == 3 and result.stdout.starts_with("The search ran out of time")
   })
-}
-
-// A scene's clock stands still while main computes, so this calls it directly.
-fn run_against_the_clock(input: Str, limit: Duration, arguments: [Text] = ["-"]) -> CommandResult {
-  var disk = FakeDisk.new()
-  disk.files["sample"] = copy sample.bytes
-  with Clock = TickingClock(),
-      Env = FakeEnv { arguments: arguments + ["--time-limit", "{limit}"], trusts_arguments: true },
-      Fs, Disk, FileInfo, FileControl = take disk,
-      Stdin = FakeStdin(input),
-      Stdout = FakeStdout() {
-    exit_code = main()
-    CommandResult { exit_code, stdout: Stdout.out.utf8_lossy() }
-  }
 }
 
 test "as the time limit grows, the exit code goes from 3 to 4 to 1, and the words agree" {
@@ -174,8 +174,6 @@ test "with an old chart, the exit code goes from 3 to 6 to 0, and the words agre
   expect exit_codes == [3, 6, 0]
 }
 
-fn refusal(messages: Str) -> CommandResult { CommandResult { exit_code: 2, stderr: messages } }
-
 test "a file that can't be used exits with 2" with scenarios {
   with_tool(() => {
     expect run_command("x") == refusal("seater: \"x\": no such file or folder\n")
@@ -214,256 +212,6 @@ test "an old chart that can't be used exits with 2" with scenarios {
       == refusal("seater: -: there are no tables\n")
     both = run_command("- --keep -", input: sample)
     expect both.exit_code == 2 and both.stdout == "" and both.stderr.contains("can't both be -")
-  })
-}
-
-// Either file may be standard input.
-fn expect_kept(wedding: Str, old_chart: Str, exit_code: u8, stdout: Str) {
-  with_tool(() => {
-    write_file("wedding", wedding)
-    write_file("chart", old_chart)
-    expected = CommandResult { exit_code, stdout }
-    expect run_command("wedding --keep chart") == expected
-    expect run_command("wedding --keep -", input: old_chart) == expected
-    expect run_command("- --keep chart", input: wedding) == expected
-  })
-}
-
-test "names match loosely, and the last run's changes are skipped" with scenarios {
-  wedding = """
-    table Garden: 4, near exit
-    table Window: 4
-    table Band: 2
-    household Lee: Ann Lee, Bob Lee
-    guests: Cy, Di
-    apart: Cy, Di
-    """
-  old_chart = """
-    Table WINDOW: 3 of 4 seats
-      Lee: ann lee, Bob Lee
-      Di
-
-    Table Garden: 1 of 4 seats (near exit)
-      Cy
-
-    Changes: 1 guest moved, the fewest possible.
-      Cy: from Window to Garden
-      Zed: gone, was at Garden
-    """
-  expect_kept(wedding, old_chart, 0, """
-    Table Garden: 1 of 4 seats (near exit)
-      Cy
-
-    Table Window: 3 of 4 seats
-      Lee: Ann Lee, Bob Lee
-      Di
-
-    Table Band: 0 of 2 seats
-
-    Changes: 0 guests moved, the fewest possible.
-
-    """)
-}
-
-test "two guests swap, so that a household needn't move" with scenarios {
-  wedding = """
-    table Garden: 4
-    table Window: 4
-    table Band: 3
-    household Lee: Ann, Bob, Cy
-    household Ng: Eve, Fay
-    household Ruiz: Ivo, Jo, Kit
-    guests: Di, Gus, Hana
-    together: Eve, Gus
-    apart: Ann, Di
-    """
-  old_chart = """
-    Table Garden: 4 of 4 seats
-      Lee: Ann, Bob, Cy
-      Di
-
-    Table Window: 4 of 4 seats
-      Ng: Eve, Fay
-      Gus
-      Hana
-
-    Table Band: 3 of 3 seats
-      Ruiz: Ivo, Jo, Kit
-    """
-  expect_kept(wedding, old_chart, 0, """
-    Table Garden: 4 of 4 seats
-      Lee: Ann, Bob, Cy
-      Hana
-
-    Table Window: 4 of 4 seats
-      Ng: Eve, Fay
-      Di
-      Gus
-
-    Table Band: 3 of 3 seats
-      Ruiz: Ivo, Jo, Kit
-
-    Changes: 2 guests moved, the fewest possible.
-      Di: from Garden to Window
-      Hana: from Window to Garden
-
-    """)
-}
-
-test "new and departed guests count for nothing" with scenarios {
-  wedding = """
-    table Garden: 6, ramp
-    table Window: 5
-    household Lee: Ann, Bob, Cy
-    household Ng: Eve, Fay
-    guests: Di, Gus, Hana
-    needs ramp: Eve
-    apart: Hana, Eve
-    together: Di, Gus
-    """
-  old_chart = """
-    Table Garden: 6 of 6 seats (ramp)
-      Lee: Ann, Bob, Cy
-      Di
-      Gus
-      Zed
-
-    Table Window: 2 of 5 seats
-      Hana
-      Abe
-    """
-  expect_kept(wedding, old_chart, 0, """
-    Table Garden: 5 of 6 seats (ramp)
-      Lee: Ann, Bob, Cy
-      Ng: Eve, Fay
-
-    Table Window: 3 of 5 seats
-      Di
-      Gus
-      Hana
-
-    Changes: 2 guests moved, the fewest possible.
-      Eve: new, at Garden
-      Fay: new, at Garden
-      Di: from Garden to Window
-      Gus: from Garden to Window
-      Zed: gone, was at Garden
-      Abe: gone, was at Window
-
-    """)
-}
-
-test "guests move when their table is gone, or to make room for `at`" with scenarios {
-  wedding = """
-    table Garden: 4
-    table Window: 3
-    household Lee: Ann, Bob
-    household Ng: Eve, Fay
-    guests: Cy, Di, Gus
-    at Window: Eve
-    at Garden: Gus
-    apart: Cy, Ann
-    """
-  old_chart = """
-    Table Garden: 2 of 4 seats
-      Lee: Ann, Bob
-
-    Table Window: 3 of 3 seats
-      Cy
-      Di
-      Gus
-
-    Table Band: 2 of 2 seats
-      Ng: Eve, Fay
-    """
-  expect_kept(wedding, old_chart, 0, """
-    Table Garden: 4 of 4 seats
-      Lee: Ann, Bob
-      Di
-      Gus
-
-    Table Window: 3 of 3 seats
-      Ng: Eve, Fay
-      Cy
-
-    Changes: 4 guests moved, the fewest possible.
-      Eve: from Band to Window
-      Fay: from Band to Window
-      Di: from Window to Garden
-      Gus: from Window to Garden
-
-    """)
-}
-
-test "a household that the old chart split is brought together" with scenarios {
-  wedding = """
-    table Garden: 4
-    table Window: 4
-    household Lee: Ann, Bob, Cy
-    guests: Di, Eve
-    """
-  old_chart = """
-    Table Garden: 0 of 4 seats
-      Lee: Ann
-      Eve
-
-    Table Window: 4 of 4 seats
-      Lee: Bob, Cy
-      Di
-    """
-  expect_kept(wedding, old_chart, 0, """
-    Table Garden: 1 of 4 seats
-      Eve
-
-    Table Window: 4 of 4 seats
-      Lee: Ann, Bob, Cy
-      Di
-
-    Changes: 1 guest moved, the fewest possible.
-      Ann: from Garden to Window
-
-    """)
-}
-
-test "a conflict is named as it is without an old chart" with scenarios {
-  wedding = """
-    table Garden: 4
-    table Window: 3
-    household Lee: Ann, Bob
-    guests: Cy, Di
-    at Window: Cy
-    at Garden: Di
-    together: Bob, Cy
-    at Garden: Ann
-    """
-  old_chart = """
-    Table Garden: 3 of 4 seats
-      Lee: Ann, Bob
-      Di
-
-    Table Window: 1 of 3 seats
-      Cy
-    """
-  expect_kept(wedding, old_chart, 1, """
-    No seating is possible. Given the households and tables, these 3 requests can't all be met:
-
-      line 5: at Window: Cy
-      line 7: together: Bob, Cy
-      line 8: at Garden: Ann
-
-    Drop any one, and the rest of these can be met. Other conflicts may remain.
-
-    Bear in mind:
-      household Lee: Ann, Bob
-      table Window has 3 seats
-      table Garden has 4 seats
-
-    """)
-}
-
-fn expect_answer(wedding: Str, exit_code: u8, stdout: Str) {
-  with_tool(() => {
-    expect run_command("-", input: wedding) == CommandResult { exit_code, stdout }
   })
 }
 
@@ -693,36 +441,6 @@ test "names that only look like head counts or pairs take one seat each" with sc
     """)
 }
 
-test "an old chart may have head counts, pairs and a household called Table" with scenarios {
-  wedding = """
-    table A: 4
-    table B: 4
-    household Table Tennis: Ann, Bob
-    guests: Cy
-    """
-  old_chart = """
-    Table A: 3 of 4 seats
-      Table Tennis: Ann, Bob
-      Smith: 4
-
-    Table B: 2 of 4 seats
-      Cy
-      Eve (and guest)
-    """
-  expect_kept(wedding, old_chart, 0, """
-    Table A: 2 of 4 seats
-      Table Tennis: Ann, Bob
-
-    Table B: 1 of 4 seats
-      Cy
-
-    Changes: 0 guests moved, the fewest possible.
-      4: gone, was at A
-      Eve (and guest): gone, was at B
-
-    """)
-}
-
 test "a host for each table can leave too little room for families" {
   var text = ""
   for at in 1..=24 {
@@ -843,42 +561,6 @@ test "requests that name a declined guest can still conflict over the others" wi
       line 5: together: Di, Ann, Cy
 
     Drop any one, and the rest of these can be met. Other conflicts may remain.
-
-    """)
-}
-
-test "a renamed table's guests move, and a guest with a note or on a heading's line is new"
-    with scenarios {
-  wedding = """
-    table Terrace: 2
-    table Window: 3
-    household Lee: Ann, Bob
-    guests: Cy, Di, Eve
-    apart: Ann, Eve
-    """
-  old_chart = """
-    Table Garden: 2 of 2 seats
-      Lee: Ann, Bob
-
-    Table Window: Di
-      Cy (vegan)
-      Eve
-    """
-  expect_kept(wedding, old_chart, 0, """
-    Table Terrace: 2 of 2 seats
-      Lee: Ann, Bob
-
-    Table Window: 3 of 3 seats
-      Cy
-      Di
-      Eve
-
-    Changes: 2 guests moved, the fewest possible.
-      Ann: from Garden to Terrace
-      Bob: from Garden to Terrace
-      Cy: new, at Window
-      Di: new, at Window
-      Cy (vegan): gone, was at Window
 
     """)
 }
