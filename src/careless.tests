@@ -3,7 +3,7 @@
 // names a misread guest would give the slip away.
 import random
 import unicode
-import ./typist { type_out, awkward_wedding }
+import ./typist { awkward_wedding, type_out }
 import ./wedding { Wedding }
 import ./wedding_file
 

@@ -1,7 +1,7 @@
 // Trims requests that can't all be met, until each one that's left is part of the trouble.
 import ./attempt { attempt }
 import ./budget
-import ./wedding { Request, Wedding, is_workable, works }
+import ./wedding { Request, Wedding, is_workable }
 
 // `is_trimmed` is false if time ran out first, so that some of the requests may not be needed.
 pub data Conflict { requests: List<Request>, is_trimmed: Bool }

@@ -4,12 +4,10 @@ import random
 import system { FakeDisk, FakeEnv, FakeStdin, FakeStdout }
 import server/scenarios { CommandResult, run_command, write_file }
 import ./conflict { Conflict }
-import ./model {
-  has_seating, random_chart, random_declines, random_requests, with_odd_tables, without_guests,
-}
-import ./printout { expect_good_changes, expect_good_chart, expect_true_conflict }
+import ./model { has_seating, random_requests, with_odd_tables }
+import ./printout { expect_good_chart, expect_true_conflict }
 import ./ticking { TickingClock }
-import ./typist { type_chart, type_out, awkward_wedding }
+import ./typist { awkward_wedding, type_out }
 
 pub const sample = """
   table Garden: 3, near exit

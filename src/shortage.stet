@@ -1,5 +1,5 @@
 // Shows by counting that a puzzle has no solution. Anything may suggest which parties to count.
-import ./puzzle { Puzzle, is_unsolvable, load, only_sits_where_it_can, share, solves }
+import ./puzzle { Puzzle, is_unsolvable, only_sits_where_it_can, share, solves }
 
 // Says whether the counted parties need more seats than their tables have, in whole blocks of
 // seats. Blocks of 1 are plain seats, and blocks of 2 show that a table of 9 holds only 4 couples.

@@ -2,7 +2,7 @@ import printf
 import random
 import ./model { random_declines, random_requests, without_guests }
 import ./reading { mistakes_in }
-import ./typist { type_out, awkward_wedding }
+import ./typist { awkward_wedding, type_out }
 
 const every_kind = """
   # Requests may come before the guests that they name.
