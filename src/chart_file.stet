@@ -1,11 +1,10 @@
 // Reads a chart that the command printed earlier, and that may have been edited since.
 import printf
-import ./doubts { is_numeral }
-import ./file_lines {
-  Mistake, name_key, refuse_inner_break, with_single_spaces, without_invisibles,
+import ./mistakes { Mistake, Mistakes }
+import ./typed_text {
+  is_numeral, name_key, refuse_inner_break, with_single_spaces, without_invisibles,
 }
 import ./wedding { Wedding }
-import ./wedding_file { Mistakes }
 
 // `table_of` goes from a guest's name to their table's, in the chart's order. A name that the
 // wedding has is spelled as it is there, so other code can compare names exactly.

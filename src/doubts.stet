@@ -1,7 +1,7 @@
 // Spots an item of a list that may not be one whole name. Any guess at what was meant could give a
 // wrong answer, so each `about_` function returns what to tell the user, if there's a doubt.
 import unicode
-import ./file_lines { name_key }
+import ./typed_text { is_numeral, name_key }
 
 // The comma as it's typed in Arabic, Chinese, Japanese and Ethiopic, and likewise the semicolon.
 const other_commas = "،፣、，､﹐﹑︐︑"
@@ -37,8 +37,6 @@ pub fn about_list(items: [Text]) -> Text? {
 
 const joined_comment =
   "this # may be a comment: put a space on each side, or end a name with it as in \"Guest #1\""
-
-pub fn is_numeral(text: Str) -> Bool { not text.is_empty() and text.chars.all(unicode.is_digit) }
 
 fn has_open_bracket(item: Str) -> Bool { count_of(item, "([（") > count_of(item, ")]）") }
 

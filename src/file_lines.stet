@@ -1,8 +1,9 @@
 // Splits a wedding file into lines of the form `KEYWORD [LABEL]: ITEM, ITEM`.
-import unicode
 import ./doubts { has_comma, has_separator }
-
-pub data Mistake { line: Int, message: Text }
+import ./mistakes { Mistake }
+import ./typed_text {
+  name_key, refuse_inner_break, starts_with_digit, with_single_spaces, without_invisibles,
+}
 
 // `example` shows a line's form in messages.
 pub table Keyword | has_label: Bool | example: Str {
@@ -36,43 +37,6 @@ pub fn split(text: Str) -> Split {
   Split { lines, mistakes }
 }
 
-// Pasted text may have characters that don't show, such as direction marks and byte-order marks.
-// Emoji and some scripts are spelled with joiners and the like, so those stay in non-ASCII words.
-pub fn without_invisibles(text: Str) -> Text {
-  var kept = "", may_be_spelling = false
-  for c in text.chars {
-    if not unicode.is_default_ignorable(c) {
-      kept.push_char(c)
-      may_be_spelling = c.utf8_size() > 1 and not c.is_space()
-    } else if may_be_spelling and not c.is_unsafe_to_print() {
-      kept.push_char(c)
-    }
-  }
-
-  kept
-}
-
-// Some editors show these as the end of a line and others don't, so there's no telling where a
-// comment or a name was meant to stop.
-pub fn refuse_inner_break(number: Int, line: Str) {
-  for c in unicode.trim(line).chars {
-    if c is '\r' | '\u{B}' | '\u{C}' | '\u{85}' | '\u{2028}' | '\u{2029}' {
-      message = "there's an unusual line break here: save the file with LF or CR LF line endings"
-      fail Mistake { line: number, message }
-    }
-  }
-}
-
-// Text that's pasted from a document may have tabs or no-break spaces, which look like any other.
-pub fn with_single_spaces(line: Str) -> Text {
-  var spaced = ""
-  for c in line.chars {
-    spaced.push_char(if c.is_space() { ' ' } else { c })
-  }
-
-  spaced.words().list().join(" ")
-}
-
 // A # that's joined to a word, as in "table #1", only begins a comment at the start of a line.
 // What follows a # is refused if it could be the rest of a name or of a list, as in "Guest # 1".
 fn without_comment(number: Int, line: Str) -> Text {
@@ -87,10 +51,6 @@ fn without_comment(number: Int, line: Str) -> Text {
 
 const unclear_comment =
   "this # may not be a comment: write a name as \"Guest #1\", or give the comment its own line"
-
-pub fn starts_with_digit(text: Str) -> Bool {
-  text.chars.first() is some(first) and unicode.is_digit(first)
-}
 
 fn split_line(number: Int, text: Str) -> Line {
   (head, list) = text.cut(':')
@@ -121,28 +81,6 @@ fn split_line(number: Int, text: Str) -> Line {
 // Reads "8" or "8 seats".
 pub fn parse_seats(text: Str) -> Size? {
   Size.of(try text.lower_ascii().trim_suffix(" seats").trim_suffix(" seat").parse_digits(10))
-}
-
-// Two names are the same if they have the same key. A character that doesn't show, such as a
-// joiner, mustn't make a second guest or a second feature.
-pub fn name_key(name: Str) -> Text {
-  var visible = ""
-  for c in name.chars {
-    if unicode.is_default_ignorable(c) or c.is_unsafe_to_print() { continue }
-    visible.push_char(as_typed(c))
-  }
-
-  unicode.name_key(with_single_spaces(visible))
-}
-
-// Word processors replace these marks as they're typed, and plain editors don't.
-fn as_typed(c: Char) -> Char {
-  match c {
-    '‘' | '’' | 'ʼ' => '\''
-    '“' | '”' => '"'
-    '\u{2010}'..='\u{2014}' => '-'
-    else => c
-  }
 }
 
 pub fn Line.mistake(self, message: Str) -> Mistake { Mistake { line: @number, message } }

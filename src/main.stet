@@ -3,10 +3,11 @@ import cli
 import io
 import system
 import ./chart_file { OldChart }
+import ./mistakes { Mistakes }
 import ./report { report }
 import ./solver { Answer, solve }
 import ./wedding { Wedding }
-import ./wedding_file { Mistakes, WeddingFile }
+import ./wedding_file { WeddingFile }
 
 // Seats wedding guests, or names the requests that conflict. FILE has lines like these:
 //   table Garden: 8 seats, near exit, wheelchair space

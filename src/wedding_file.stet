@@ -1,14 +1,15 @@
 // Reads a wedding file, whose lines may come in any order. README.md describes them.
-import ./file_lines { Line, Mistake, name_key, parse_seats, starts_with_digit }
+import ./file_lines { Line, parse_seats }
 import ./file_meaning {
   are_invited, are_the_positions, asks_something, coming, declines, has_known_names, has_name,
   has_the_guests, has_the_households, has_the_requests, has_the_tables, have_different_names,
   is_faithful, is_request, is_table, nobody_is_left_out, not_coming, says_wish,
 }
+import ./mistakes { Mistake, Mistakes }
+import ./typed_text { name_key, starts_with_digit }
 import ./wedding { Household, Request, Table, Wedding, Wish, has_separate_households }
 
 pub data WeddingFile { wedding: Wedding, requests: List<Request> }
-pub data Mistakes { all: List<Mistake> }
 
 // Reads the whole file, or fails with the first mistake on each line that has one.
 pub fn parse(text: Str) -> WeddingFile {
