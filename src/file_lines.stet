@@ -78,9 +78,4 @@ fn split_line(number: Int, text: Str) -> Line {
   Line { number, text, keyword, label: label else "", items }
 }
 
-// Reads "8" or "8 seats".
-pub fn parse_seats(text: Str) -> Size? {
-  Size.of(try text.lower_ascii().trim_suffix(" seats").trim_suffix(" seat").parse_digits(10))
-}
-
 pub fn Line.mistake(self, message: Str) -> Mistake { Mistake { line: @number, message } }

@@ -1,5 +1,6 @@
 // What it means for a wedding to be just what a file's lines say.
-import ./file_lines { Line, Split, parse_seats }
+import ./file_lines { Line, Split }
+import ./seats { parse_seats }
 import ./typed_text { name_key }
 import ./wedding { Household, Request, Table, Wedding, Wish }
 

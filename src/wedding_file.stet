@@ -1,12 +1,13 @@
 // Reads a wedding file, whose lines may come in any order. README.md describes them.
-import ./file_lines { Line, parse_seats }
+import ./file_lines { Line }
 import ./file_meaning {
   are_invited, are_the_positions, asks_something, coming, declines, has_known_names, has_name,
   has_the_guests, has_the_households, has_the_requests, has_the_tables, have_different_names,
   is_faithful, is_request, is_table, nobody_is_left_out, not_coming, says_wish,
 }
 import ./mistakes { Mistake, Mistakes }
-import ./typed_text { name_key, starts_with_digit }
+import ./seats { read_seats }
+import ./typed_text { name_key }
 import ./wedding { Household, Request, Table, Wedding, Wish, has_separate_households }
 
 pub data WeddingFile { wedding: Wedding, requests: List<Request> }
@@ -217,26 +218,11 @@ fn Reader.add_table(edit self, line: Line) {
   key = name_key(line.label)
   if @tables.get(key) is some(known) { fail repeated_label(line, known.line) }
   @tables[key] = Known { position: @wedding.tables.size, line: line.number }
-  seats = parse_seats(line.items[0])
-    else fail line.mistake("expected a number of seats, but found \"{line.items[0]}\"")
-
-  if has_split_seats(line) {
-    fail line.mistake("write the seats as one number with no comma in it, as in \"1200 seats\"")
-  }
-
+  seats = read_seats(line)
   var features = List<Text>()
   for name in line.items[1..] { features.push_unique(@feature(name)) }
   @wedding.tables.push(Table { name: line.label, seats, features })
 }
-
-// "1,200 seats" would otherwise be one seat, and a feature called "200 seats".
-fn has_split_seats(line: Line) -> Bool {
-  (first, rest) = (line.text.cut(':').1 else "").trim().cut(',')
-  (is_number(first) and starts_with_digit(rest else ""))
-    or line.items[1..].any(item => not is_number(item) and parse_seats(item) is not none)
-}
-
-fn is_number(text: Str) -> Bool { text.bytes.all(byte => byte.is_digit()) }
 
 fn Reader.add_household(edit self, line: Line) {
   claim if succeeds and knows_its_guests(old self) { knows_its_guests(self) }

@@ -203,7 +203,7 @@ test "an unusual line break can't hide a request, or join two guests" {
 }
 
 test "a table's seats are a whole number" {
-  seats = each("-1", "2.5", "eight", "window", "99999999999999999999")
+  seats = each("-1", "2.5", "eight", "window", "٨", "99999999999999999999")
   expect mistakes_in("table 1: {seats}") == ["1: expected a number of seats, but found \"{seats}\""]
 }
 
