@@ -1,5 +1,5 @@
 // Reads a wedding file, whose lines may come in any order. README.md describes them.
-import ./file_lines { Line }
+import ./file_lines { Line, Split }
 import ./file_meaning {
   are_invited, are_the_positions, asks_something, coming, declines, has_known_names, has_name,
   has_the_guests, has_the_households, has_the_requests, has_the_tables, have_different_names,
@@ -41,6 +41,19 @@ pub fn parse(text: Str) -> WeddingFile {
   }
 
   split = file_lines.split(text)
+  reader = read_wedding(split)
+  requests = reader.read_requests(split.lines)
+  proof nobody_is_left_out(split.lines, split.lines)
+  WeddingFile { wedding: reader.wedding, requests }
+}
+
+// The first pass reads the tables, households and guests. If it finds a mistake, there's no second,
+// since the guests on that line may be missing, and would be called unknown.
+fn read_wedding(split: Split) -> Reader {
+  claim if succeeds {
+    split.mistakes.is_empty() and has_read(result, split.lines, split.lines)
+  }
+
   var reader = Reader { declined: first_declines(split.lines) }, mistakes = copy split.mistakes
   for at, line in split.lines {
     invariant if mistakes.is_empty() {
@@ -52,49 +65,11 @@ pub fn parse(text: Str) -> WeddingFile {
     prove identical(split.lines[..at + 1], split.lines[..at] + [line])
   }
 
-  // The guests on a line that has a mistake may be missing, so don't go on to call them unknown.
   if not mistakes.is_empty() {
     fail Mistakes { all: mistakes.sorted_by(mistake => mistake.line) }
   }
 
-  prove has_read(reader, split.lines, split.lines)
-  prove are_the_declines(reader.declined, split.lines)
-      and knows_its_guests(reader)
-      and knows_its_features(reader)
-      and knows_its_tables(reader) by {
-    unfold has_read(reader, split.lines, split.lines)
-  }
-
-  prove has_the_guests(split.lines, split.lines, reader.wedding)
-      and has_the_households(
-        split.lines, split.lines, reader.wedding.households, reader.wedding.guests,
-      )
-      and has_the_tables(split.lines, reader.wedding.tables) by {
-    unfold has_read(reader, split.lines, split.lines)
-  }
-
-  var requests = List<Request>()
-  for at, line in split.lines {
-    invariant if mistakes.is_empty() {
-      has_the_requests(split.lines[..at], split.lines, requests, reader.wedding)
-        and every done in split.lines[..at] { has_known_names(done, reader.wedding) }
-    }
-
-    {
-      if line.keyword is :declined { reader.check_declined(line) }
-      if reader.wish(line) is some(wish) and reader.request(wish, line) is some(request) {
-        requests.push(request)
-      }
-    } catch mistake {
-      mistakes.push(mistake)
-    }
-
-    prove if mistakes.is_empty() { has_known_names(line, reader.wedding) }
-  }
-
-  if not mistakes.is_empty() { fail Mistakes { all: mistakes } }
-  proof nobody_is_left_out(split.lines, split.lines)
-  WeddingFile { wedding: reader.wedding, requests }
+  reader
 }
 
 // The first line that declines each name, by `name_key`.
@@ -188,7 +163,7 @@ fn Reader.add(edit self, line: Line) {
   claim every lines: List<Line>, file: List<Line> {
     if succeeds and has_read(old self, lines, file) { has_read(self, lines + [line], file) }
   } by {
-    // `has_read` is opaque, so that `parse` can use this claim whole.
+    // `has_read` is opaque, so that `read_wedding` can use this claim whole.
     unfold has_read(old self, lines, file)
     unfold has_read(self, lines + [line], file)
   }
@@ -292,6 +267,38 @@ fn Reader.add_guests(edit self, line: Line) -> List<Size> {
   }
 
   added
+}
+
+// The second pass reads the requests, and checks the names on them and on `declined` lines.
+fn Reader.read_requests(self, lines: [Line]) -> List<Request> {
+  proved require are_the_declines(@declined, lines)
+  proved require knows_its_guests(self) and knows_its_features(self) and knows_its_tables(self)
+  claim if succeeds {
+    has_the_requests(lines, lines, result, @wedding)
+      and every line in lines { has_known_names(line, @wedding) }
+  }
+
+  var requests = List<Request>(), mistakes = List<Mistake>()
+  for at, line in lines {
+    invariant if mistakes.is_empty() {
+      has_the_requests(lines[..at], lines, requests, @wedding)
+        and every done in lines[..at] { has_known_names(done, @wedding) }
+    }
+
+    {
+      if line.keyword is :declined { @check_declined(line) }
+      if @wish(line) is some(wish) and @request(wish, line) is some(request) {
+        requests.push(request)
+      }
+    } catch mistake {
+      mistakes.push(mistake)
+    }
+
+    prove if mistakes.is_empty() { has_known_names(line, @wedding) }
+  }
+
+  if not mistakes.is_empty() { fail Mistakes { all: mistakes } }
+  requests
 }
 
 // Returns none if the line isn't a request.
