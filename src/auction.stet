@@ -4,7 +4,7 @@
 // and that gain it most: their prices, less what they cost there. No solution gains the tables more
 // than that, so none costs less than the prices minus those gains. Any prices give a true bound.
 import ./costs { Costs, cost_at, costs_more_than, party_cost, plan_cost }
-import ./puzzle { Puzzle, load, only_sits_where_it_can, share, solves }
+import ./puzzle { Puzzle, load, only_sits_where_it_can, party_load, solves }
 
 // Prices and bounds are in these fractions of a move.
 pub const per_move = 4096
@@ -96,7 +96,7 @@ fn bids_for(puzzle: Puzzle, costs: Costs, prices: [Int], table: Size) -> List<Bi
     invariant are_waiting(puzzle, bids) and every bid in bids { bid.party < party }
     invariant every plan: List<Size> {
       seats_won(bids, plan, table)
-        <= range_list(0, party).sum(each => share(puzzle.sizes, plan, table, each))
+        <= range_list(0, party).sum(each => party_load(puzzle.sizes, plan, table, each))
     }
 
     invariant every plan: List<Size> {
@@ -332,7 +332,7 @@ spec fn party_gain(
   table: Int,
   party: Int,
 ) -> Int {
-  if share(sizes, plan, table, party) > 0 {
+  if party_load(sizes, plan, table, party) > 0 {
     (prices.get(party) else 0) - cost_at(costs, party, table) * per_move
   } else {
     0

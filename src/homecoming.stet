@@ -27,8 +27,8 @@ pub fn find_plan(
     cleared = guide.some_tables(puzzle, to_clear)
     rest = after_stays(puzzle, stays.filter(stay => not cleared.has(stay.table)))
     steps = min(steps_per_party * rest.sizes.count(size => size > 0), budget.steps) + 1
-    var share = Budget { ..budget, steps }
-    if search(rest, edit guide, edit share, is_careful: true) is :found(others) {
+    var allowance = Budget { ..budget, steps }
+    if search(rest, edit guide, edit allowance, is_careful: true) is :found(others) {
       var plan = copy others
       for stay in stays {
         if not rest.is_waiting(stay.party) { plan[stay.party] = stay.table }
@@ -37,7 +37,7 @@ pub fn find_plan(
       return plan
     }
 
-    budget.steps -= steps - share.steps
+    budget.steps -= steps - allowance.steps
     to_clear += 1 + to_clear / 4
   }
 

@@ -1,5 +1,5 @@
 // Gathers the guests into parties: those whom households and `together` requests tie to one table.
-import ./puzzle { load, share }
+import ./puzzle { load, party_load }
 import ./wedding { Request, Wedding, share_a_table, works }
 
 // A party's leader is its first guest.
@@ -79,8 +79,8 @@ pub proof fn load_counts_guests(
     sum_differs_at(
       range_list(0, sizes.size),
       party,
-      each => share(sizes, plan, table, each),
-      each => share(fewer, plan, table, each),
+      each => party_load(sizes, plan, table, each),
+      each => party_load(fewer, plan, table, each),
     )
   }
 }

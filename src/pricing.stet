@@ -12,10 +12,10 @@ import ./puzzle { Puzzle }
 const patience = 30  // How many auctions may go by without a real rise.
 const real_rise = per_move / 16
 
-// An auction's share of an average falls from the first of these to the second. If it were small
+// An auction's weight in an average falls from the first of these to the second. If it were small
 // from the start, tuning would give up before the average had turned.
-const first_share = 1.0 / 7.0
-const least_share = 0.03
+const first_weight = 1.0 / 7.0
+const least_weight = 0.03
 
 // A table can usually swap a party for another of its size or its clique, so their prices have to
 // move together. Requests can rule such swaps out, so tuning tries without this before it gives up.
@@ -38,7 +38,7 @@ pub fn tune(
   first = auction.hold(puzzle, costs, start)
   var best = Pricing { bound: first.bound, prices: start, unrest: unrest_in(puzzle, homes, first) }
   var neglect = neglect_in(puzzle, first), pace = 0.3, idle = 0, milestone = first.bound
-  var share = first_share
+  var weight = first_weight
   kinds = Kinds(puzzle)
   while best.bound <= limit * per_move and idle < patience and budget.spend_step() {
     aim = min((limit + 1) * per_move - best.bound, 2 * per_move)
@@ -49,9 +49,9 @@ pub fn tune(
     // A clash at each table is about as much work as another auction.
     budget.steps -= held.clashes / puzzle.room.size
 
-    blend(edit neglect, neglect_in(puzzle, held), share)
-    blend(edit best.unrest, unrest_in(puzzle, homes, held), share)
-    share = max(share / (1.0 + share), least_share)
+    blend(edit neglect, neglect_in(puzzle, held), weight)
+    blend(edit best.unrest, unrest_in(puzzle, homes, held), weight)
+    weight = max(weight / (1.0 + weight), least_weight)
     if held.bound >= best.bound {
       (best.bound, best.prices) = (held.bound, prices)
       pace = min(pace * 1.3, 2.0)
@@ -85,8 +85,8 @@ fn unrest_in(puzzle: Puzzle, homes: Homes, held: Auction) -> List<F64> {
   })
 }
 
-fn blend(edit averages: [F64], latest: [F64], share: F64) {
-  for at, edit average in averages { average += share * (latest[at] - average) }
+fn blend(edit averages: [F64], latest: [F64], weight: F64) {
+  for at, edit average in averages { average += weight * (latest[at] - average) }
 }
 
 // Returns prices that should raise the bound by about `rise`, or none if each party is already

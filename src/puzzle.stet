@@ -37,12 +37,12 @@ pub spec fn are_cliques(rivals: [List<Size>], clique_of: [Int]) -> Bool {
 }
 
 // How many guests one party brings to a table.
-pub spec fn share(sizes: [Size], plan: [Size], table: Int, party: Int) -> Int {
+pub spec fn party_load(sizes: [Size], plan: [Size], table: Int, party: Int) -> Int {
   if plan.get(party) is some(at) and at == table { sizes.get(party) else 0 } else { 0 }
 }
 
 pub spec fn load(sizes: [Size], plan: [Size], table: Int) -> Int {
-  range_list(0, sizes.size).sum(party => share(sizes, plan, table, party))
+  range_list(0, sizes.size).sum(party => party_load(sizes, plan, table, party))
 }
 
 // This says nothing of the parties that already have a table.
@@ -164,13 +164,13 @@ pub fn Puzzle.after_seating(self, party: Size, table: Size) -> Puzzle {
 pub proof fn load_without(sizes: [Size], plan: [Size], table: Int, party: Size) {
   require party < sizes.size
   claim load(sizes.with_item_at(party, 0), plan, table)
-    == load(sizes, plan, table) - share(sizes, plan, table, party)
-  claim load(sizes, plan, table) >= share(sizes, plan, table, party)
+    == load(sizes, plan, table) - party_load(sizes, plan, table, party)
+  claim load(sizes, plan, table) >= party_load(sizes, plan, table, party)
 
   sum_differs_at(
     range_list(0, sizes.size),
     party,
-    each => share(sizes, plan, table, each),
-    each => share(sizes.with_item_at(party, 0), plan, table, each),
+    each => party_load(sizes, plan, table, each),
+    each => party_load(sizes.with_item_at(party, 0), plan, table, each),
   )
 }

@@ -1,5 +1,5 @@
 // Shows by counting that a puzzle has no solution. Anything may suggest which parties to count.
-import ./puzzle { Puzzle, is_unsolvable, only_sits_where_it_can, share, solves }
+import ./puzzle { Puzzle, is_unsolvable, only_sits_where_it_can, party_load, solves }
 
 // Says whether the counted parties need more seats than their tables have, in whole blocks of
 // seats. Blocks of 1 are plain seats, and blocks of 2 show that a table of 9 holds only 4 couples.
@@ -146,7 +146,7 @@ fn count_blocks(amounts: [Size], is_counted: [Bool], block: Int) -> Int {
 spec fn early_load(sizes: [Size], plan: [Size], table: Int, end: Int) -> Int {
   claim result >= 0
 
-  range_list(0, end).sum(party => share(sizes, plan, table, party))
+  range_list(0, end).sum(party => party_load(sizes, plan, table, party))
 }
 
 proof fn blocks_fit(puzzle: Puzzle, plan: [Size], is_counted: [Bool], is_used: [Bool], block: Int) {
@@ -177,7 +177,7 @@ proof fn blocks_arrive(
   blocks_arrive(sizes, plan, is_counted, is_used, block, party)
   prove every table in 0..is_used.size {
     early_load(sizes, plan, table, end)
-      == early_load(sizes, plan, table, party) + share(sizes, plan, table, party)
+      == early_load(sizes, plan, table, party) + party_load(sizes, plan, table, party)
   }
 
   if plan[party] < is_used.size {

@@ -1,6 +1,6 @@
 // Once a party has failed at a table, there's no need to try a party just like it, or a table just
 // like that one. Weddings have many of both.
-import ./puzzle { Puzzle, load, only_sits_where_it_can, share, solves }
+import ./puzzle { Puzzle, load, only_sits_where_it_can, party_load, solves }
 
 pub spec fn never_sits(puzzle: Puzzle, party: Int, table: Int) -> Bool {
   every plan: List<Size> {
@@ -132,13 +132,13 @@ proof fn load_after_move(sizes: [Size], plan: [Size], party: Size, to: Size, tab
   require party < sizes.size, plan.size == sizes.size
 
   spec moved = plan.with_item_at(party, to)
-  claim load(sizes, moved, table) - share(sizes, moved, table, party)
-    == load(sizes, plan, table) - share(sizes, plan, table, party)
+  claim load(sizes, moved, table) - party_load(sizes, moved, table, party)
+    == load(sizes, plan, table) - party_load(sizes, plan, table, party)
 
   sum_differs_at(
     range_list(0, sizes.size),
     party,
-    each => share(sizes, moved, table, each),
-    each => share(sizes, plan, table, each),
+    each => party_load(sizes, moved, table, each),
+    each => party_load(sizes, plan, table, each),
   )
 }
