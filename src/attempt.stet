@@ -50,7 +50,7 @@ fn search_wedding(
   parties = Parties(wedding, requests)
   var puzzle = to_puzzle(wedding, requests, parties)
   steps = (steps_per_party * puzzle.sizes.size + 1) << round
-  var guide = Guide(puzzle, round, deadline), budget = Budget { steps, deadline }
+  var guide = Guide(puzzle, round, deadline), budget = Budget(steps, deadline)
   puzzle.note_cliques(guide.large_cliques())
   match search(puzzle, edit guide, edit budget, is_careful) {
     :found(plan) => {

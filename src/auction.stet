@@ -9,14 +9,23 @@ import ./puzzle { Puzzle, load, only_sits_where_it_can, party_load, solves }
 // Prices and bounds are in these fractions of a move.
 pub const per_move = 4096
 
+// Says whether a bound is over a limit, which is in whole moves.
+pub fn is_over(bound: Int, limit: Int) -> Bool { bound > limit * per_move }
+
+// The best prices that were tried, and the bound that an auction gave at them.
+pub data Pricing { bound: Int, prices: List<Int> }
+
 // `picks` has each table's parties, which only guide the search. `clashes` counts those between
 // rivals that were looked into, as a measure of the work.
 pub data Auction { bound: Int, picks: List<List<Size>>, clashes: Int }
 
+// How many auctions without clashes this was worth. A clash at each table is about one more.
+pub fn Auction.work(self) -> Int { 1 + @clashes / @picks.size }
+
 pub fn hold(puzzle: Puzzle, costs: Costs, prices: [Int]) -> Auction {
   require prices.size == puzzle.sizes.size
   claim every limit: Int {
-    if result.bound > limit * per_move { costs_more_than(puzzle, costs, limit) }
+    if is_over(result.bound, limit) { costs_more_than(puzzle, costs, limit) }
   }
 
   var bound = 0, picks = List<List<Size>>(), clashes = 0

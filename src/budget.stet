@@ -1,7 +1,9 @@
 // How much work one attempt may do. Attempts are cut off by counting steps, so that a file gets the
 // same answer on any machine that's fast enough. The clock only ends the whole search.
 
-pub data Budget { steps: Int, deadline: MonotonicTime }
+pub type Budget { pub readonly steps: Int, pub readonly deadline: MonotonicTime }
+
+pub fn Budget.new(steps: Int, deadline: MonotonicTime) -> Budget { Budget { steps, deadline } }
 
 pub fn has_passed(deadline: MonotonicTime) -> Bool { Clock.monotonic() >= deadline }
 
@@ -17,3 +19,6 @@ pub fn Budget.spend_step(edit self) -> Bool {
   @steps -= 1
   true
 }
+
+// Pays for work that has been done already, so this may leave fewer than no steps.
+pub fn Budget.charge(edit self, steps: Int) { @steps -= steps }

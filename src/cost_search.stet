@@ -1,6 +1,6 @@
 // Searches for a plan that costs no more than a limit. It only decides who stays at home. That
 // settles the cost, and leaves the ordinary search to seat the rest.
-import ./auction { per_move }
+import ./auction { is_over }
 import ./budget { Budget }
 import ./costs { Costs, cost_without, costs_more_than, plan_cost }
 import ./guide { Guide }
@@ -26,7 +26,7 @@ pub fn search_within(
   if find_shortage(puzzle, guide.cliques) is not none { return :impossible }
   found_homes = homes.find(puzzle, costs)
   if found_homes.all(home => home is none) {
-    if auction.hold(puzzle, costs, opening_prices(puzzle, costs)).bound > limit * per_move {
+    if is_over(auction.hold(puzzle, costs, opening_prices(puzzle, costs)).bound, limit) {
       return :impossible
     }
 
@@ -43,11 +43,11 @@ pub fn search_within(
     start = packing.price_kinds(puzzle, costs, limit, prices, edit budget).prices
   }
 
-  tuned = pricing.tune(puzzle, costs, found_homes, limit, start, edit budget)
-  if tuned.bound > limit * per_move { return :impossible }
+  (tuned, unrest) = pricing.tune(puzzle, costs, found_homes, limit, start, edit budget)
+  if is_over(tuned.bound, limit) { return :impossible }
 
   // Few parties have to leave home, so trying that first soon gets to a plan.
-  (party, home) = guide.next_to_leave(found_homes, tuned.unrest)
+  (party, home) = guide.next_to_leave(found_homes, unrest)
   var after_leaving = copy puzzle
   after_leaving.forbid(party, home)
   outcome = search_within(after_leaving, costs, limit, tuned.prices, edit guide, edit budget)
@@ -88,7 +88,7 @@ fn fill_gaps(
     }
   }
 
-  var budget = Budget { steps: 4 * rest.sizes.count(size => size > 0) + 1, deadline }
+  var budget = Budget(4 * rest.sizes.count(size => size > 0) + 1, deadline)
   :found(others) = search(rest, edit guide, edit budget) else return none
   var plan = others
   for party, home in homes {

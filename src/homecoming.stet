@@ -27,7 +27,7 @@ pub fn find_plan(
     cleared = guide.some_tables(puzzle, to_clear)
     rest = after_stays(puzzle, stays.filter(stay => not cleared.has(stay.table)))
     steps = min(steps_per_party * rest.sizes.count(size => size > 0), budget.steps) + 1
-    var allowance = Budget { ..budget, steps }
+    var allowance = Budget(steps, budget.deadline)
     if search(rest, edit guide, edit allowance, is_careful: true) is :found(others) {
       var plan = copy others
       for stay in stays {
@@ -37,7 +37,7 @@ pub fn find_plan(
       return plan
     }
 
-    budget.steps -= steps - allowance.steps
+    budget.charge(steps - allowance.steps)
     to_clear += 1 + to_clear / 4
   }
 

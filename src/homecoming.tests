@@ -1,6 +1,6 @@
 fn plan_for(puzzle: Puzzle, homes: Homes, steps: Int = 1000) -> List<Size>? {
   deadline = Clock.monotonic() + 1m
-  var guide = Guide(puzzle, 0, deadline), budget = Budget { steps, deadline }
+  var guide = Guide(puzzle, 0, deadline), budget = Budget(steps, deadline)
   find_plan(puzzle, homes, edit guide, edit budget)
 }
 

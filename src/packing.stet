@@ -1,7 +1,7 @@
 // Finds an auction's best price for each kind of party, by cutting planes. The tables' picks are
 // one way to fill the room, and a mixture of such ways has to seat just the parties of each kind
 // that there are. So it sees the seats that would be wasted, which counting doesn't.
-import ./auction { per_move }
+import ./auction { Pricing, is_over, per_move }
 import ./budget { Budget }
 import ./costs { Costs, costs_more_than }
 import ./kinds { Kinds }
@@ -21,9 +21,6 @@ const most_seats = 30
 // moves.
 const one_roomful = Demand { amount: 1, if_short: 100_000.0, if_over: 100_000.0 }
 
-// If no auction was held, the bound is as low as can be.
-pub data Priced { bound: Int, prices: List<Int> }
-
 // If no party costs anything, a bound above 0 means that there's no solution. The prices start
 // where the largest shift down takes them to 0.
 pub fn lacks_room(puzzle: Puzzle, edit budget: Budget) -> Bool {
@@ -36,30 +33,29 @@ pub fn lacks_room(puzzle: Puzzle, edit budget: Budget) -> Bool {
 }
 
 // Shifts the prices in `start`, a kind at a time, until the bound is over the limit or can't get
-// there.
+// there. If it holds no auction, the bound is as low as can be.
 pub fn price_kinds(
   puzzle: Puzzle,
   costs: Costs,
   limit: Int,
   start: [Int],
   edit budget: Budget,
-) -> Priced {
-  claim if result.bound > limit * per_move { costs_more_than(puzzle, costs, limit) }
+) -> Pricing {
+  claim if is_over(result.bound, limit) { costs_more_than(puzzle, costs, limit) }
 
   kinds = Kinds(puzzle)
   demands =
     kinds.waiting.map(amount => Demand { amount, if_short: F64(reach), if_over: F64(reach) })
   var mixture = Mixture(demands + [one_roomful])
-  var best = Priced { bound: Int.min_value(), prices: start }
-  while best.bound <= limit * per_move and mixture.exceeds(F64(limit)) and budget.spend_step() {
+  var best = Pricing { bound: Int.min_value(), prices: start }
+  while not is_over(best.bound, limit) and mixture.exceeds(F64(limit)) and budget.spend_step() {
     shifts = mixture.prices()[..kinds.all.size].map(to_shift)
     prices = List.filled_by(start.size, party => start[party] + shifts[kinds.of_party[party]])
     held = auction.hold(puzzle, costs, prices)
-    if held.bound > best.bound { best = Priced { bound: held.bound, prices } }
-    if best.bound > limit * per_move { break }
+    if held.bound > best.bound { best = Pricing { bound: held.bound, prices } }
+    if is_over(best.bound, limit) { break }
 
-    auctions = 1 + held.clashes / puzzle.room.size
-    budget.steps -= auctions * (puzzle.room.sum() / puzzle.room.size) / seats_per_step
+    budget.charge(held.work() * (puzzle.room.sum() / puzzle.room.size) / seats_per_step)
 
     // This is the bound that these picks would give with no shifts.
     picked = kinds.count_in(held.picks)

@@ -4,7 +4,7 @@ fn is_refused(families: Size, room: List<Size>, steps: Int = 100) -> Bool {
   sizes = List.filled(2, Size(1)) + List.filled(families, Size(4))
   var puzzle = Puzzle(sizes, room, hosts + List.filled(families, List<Size>()))
   puzzle.note_cliques([[0, 1]])
-  var budget = Budget { steps, deadline: Clock.monotonic() + 1m }
+  var budget = Budget(steps, Clock.monotonic() + 1m)
   lacks_room(puzzle, edit budget)
 }
 
@@ -22,7 +22,7 @@ test "nobody fits if there are no seats or no tables" {
 test "the price of a kind shows that a new couple needs someone to make room" {
   puzzle = Puzzle([1, 1, 2], [2, 2], [[], [], []])
   costs: Costs = [[0, 1], [1, 0], [0, 0]]
-  var budget = Budget { steps: 100, deadline: Clock.monotonic() + 1m }
+  var budget = Budget(100, Clock.monotonic() + 1m)
   expect price_kinds(puzzle, costs, 0, [per_move, per_move, 0], edit budget).bound > 0
   expect price_kinds(puzzle, costs, 1, [per_move, per_move, 0], edit budget).bound <= per_move
 }

@@ -1,7 +1,7 @@
 // Looks for the prices that give an auction its highest bound, by the volume algorithm: a party's
 // price goes up while no table has been picking it, and down while several have. Poor prices only
 // cost time, so all that's proved here is that the bound is an auction's.
-import ./auction { Auction, per_move }
+import ./auction { Auction, Pricing, is_over, per_move }
 import ./budget { Budget }
 import ./costs { Costs, costs_more_than }
 import ./homes { Homes }
@@ -21,8 +21,8 @@ const least_weight = 0.03
 // move together. Requests can rule such swaps out, so tuning tries without this before it gives up.
 const pull_of_peers = 2.0
 
-// `unrest` is by party: how often its home passed it over, or picked a rival of it too.
-pub data Pricing { bound: Int, prices: List<Int>, unrest: List<F64> }
+// By party, how often its home passed it over, or picked a rival of it too.
+pub type Unrest = List<F64>
 
 // Stops once the bound is over the limit, or has stopped rising.
 pub fn tune(
@@ -32,28 +32,26 @@ pub fn tune(
   limit: Int,
   start: [Int],
   edit budget: Budget,
-) -> Pricing {
-  claim if result.bound > limit * per_move { costs_more_than(puzzle, costs, limit) }
+) -> (Pricing, Unrest) {
+  claim if is_over(result.0.bound, limit) { costs_more_than(puzzle, costs, limit) }
 
   first = auction.hold(puzzle, costs, start)
-  var best = Pricing { bound: first.bound, prices: start, unrest: unrest_in(puzzle, homes, first) }
+  var best = Pricing { bound: first.bound, prices: start }, unrest = unrest_in(puzzle, homes, first)
   var neglect = neglect_in(puzzle, first), pace = 0.3, idle = 0, milestone = first.bound
   var weight = first_weight
   kinds = Kinds(puzzle)
-  while best.bound <= limit * per_move and idle < patience and budget.spend_step() {
+  while not is_over(best.bound, limit) and idle < patience and budget.spend_step() {
     aim = min((limit + 1) * per_move - best.bound, 2 * per_move)
     pull = if idle < patience / 2 { pull_of_peers } else { 0.0 }
     prices = adjusted(kinds, best.prices, neglect, pace * F64(aim), pull) else break
     held = auction.hold(puzzle, costs, prices)
-
-    // A clash at each table is about as much work as another auction.
-    budget.steps -= held.clashes / puzzle.room.size
+    budget.charge(held.work() - 1)  // The step that was spent pays for one auction.
 
     blend(edit neglect, neglect_in(puzzle, held), weight)
-    blend(edit best.unrest, unrest_in(puzzle, homes, held), weight)
+    blend(edit unrest, unrest_in(puzzle, homes, held), weight)
     weight = max(weight / (1.0 + weight), least_weight)
     if held.bound >= best.bound {
-      (best.bound, best.prices) = (held.bound, prices)
+      best = Pricing { bound: held.bound, prices }
       pace = min(pace * 1.3, 2.0)
     } else {
       pace *= 0.93
@@ -63,7 +61,7 @@ pub fn tune(
     if best.bound > milestone + real_rise { (idle, milestone) = (0, best.bound) }
   }
 
-  best
+  (best, unrest)
 }
 
 // By waiting party, 1 minus the number of tables that picked it.
@@ -76,7 +74,7 @@ fn neglect_in(puzzle: Puzzle, held: Auction) -> List<F64> {
   neglect
 }
 
-fn unrest_in(puzzle: Puzzle, homes: Homes, held: Auction) -> List<F64> {
+fn unrest_in(puzzle: Puzzle, homes: Homes, held: Auction) -> Unrest {
   List.filled_by(homes.size, party => {
     home = homes[party] else return 0.0
     pick = held.picks[home]

@@ -2,7 +2,7 @@
 fn tuned(limit: Int, steps: Int = 1000) -> Pricing {
   puzzle = Puzzle([1, 1, 2], [2, 2], [[], [], []])
   costs: Costs = [[0, 1], [1, 0], [0, 0]]
-  var budget = Budget { steps, deadline: Clock.monotonic() + 1m }
+  var budget = Budget(steps, Clock.monotonic() + 1m)
   tune(
     puzzle,
     costs,
@@ -10,7 +10,7 @@ fn tuned(limit: Int, steps: Int = 1000) -> Pricing {
     limit,
     homes.opening_prices(puzzle, costs),
     edit budget,
-  )
+  ).0
 }
 
 test "tuning finds prices that show that someone has to make room" {
@@ -31,8 +31,8 @@ test "tuning shows that each host who has to move puts someone else out" {
   puzzle.note_cliques([hosts])
   costs: Costs =
     everyone.map(party => List.filled_by(12, table => Size(2 * Int(table != party / 4))))
-  var budget = Budget { steps: 100, deadline: Clock.monotonic() + 1m }
+  var budget = Budget(100, Clock.monotonic() + 1m)
   start = homes.opening_prices(puzzle, costs)
-  expect tune(puzzle, costs, homes.find(puzzle, costs), 23, start, edit budget).bound
+  expect tune(puzzle, costs, homes.find(puzzle, costs), 23, start, edit budget).0.bound
     > 23 * per_move
 }

@@ -110,7 +110,7 @@ fn keep_most(
   var puzzle = to_puzzle(wedding, requests, parties)
   found_homes = homes.find(puzzle, to_costs(wedding, chart, parties))
   steps = homecoming_steps << round
-  var guide = Guide(puzzle, round, deadline), budget = Budget { steps, deadline }
+  var guide = Guide(puzzle, round, deadline), budget = Budget(steps, deadline)
   puzzle.note_cliques(guide.large_cliques())
   seating = parties.seating(try homecoming.find_plan(puzzle, found_homes, edit guide, edit budget))
   if not wedding.accepts(requests, seating) { panic("the seating that was found doesn't work") }
@@ -147,7 +147,7 @@ fn attempt_within(
   }
 
   steps = first_steps << round
-  var guide = Guide(puzzle, round, deadline), budget = Budget { steps, deadline }
+  var guide = Guide(puzzle, round, deadline), budget = Budget(steps, deadline)
   puzzle.note_cliques(guide.large_cliques())
   match search_within(
     puzzle,

@@ -1,6 +1,6 @@
 fn outcome(puzzle: Puzzle, steps: Int = 1000, time: Duration = 1m) -> Outcome {
   deadline = Clock.monotonic() + time
-  var guide = Guide(puzzle, 0, deadline), budget = Budget { steps, deadline }
+  var guide = Guide(puzzle, 0, deadline), budget = Budget(steps, deadline)
   search(puzzle, edit guide, edit budget)
 }
 
