@@ -4,6 +4,7 @@ import ./auction { is_over }
 import ./budget { Budget }
 import ./costs { Costs, cost_without, costs_more_than, plan_cost }
 import ./guide { Guide }
+import ./homecoming
 import ./homes { Homes, opening_prices }
 import ./packing
 import ./pricing
@@ -33,7 +34,7 @@ pub fn search_within(
     return search(puzzle, edit guide, edit budget)
   }
 
-  if fill_gaps(puzzle, found_homes, edit guide, budget.deadline) is some(plan)
+  if homecoming.fill_gaps(puzzle, found_homes, edit guide, budget.deadline) is some(plan)
       and cost_of(puzzle, costs, plan) <= limit {
     return :found(plan)
   }
@@ -72,30 +73,6 @@ pub fn search_within(
     :undecided => :undecided
     :impossible => :impossible
   }
-}
-
-// Seats each party at home if it still can, and looks briefly for a way to fit the others in.
-fn fill_gaps(
-  puzzle: Puzzle,
-  homes: Homes,
-  edit guide: Guide,
-  deadline: MonotonicTime,
-) -> List<Size>? {
-  var rest = copy puzzle
-  for party, home in homes {
-    if home is some(table) and rest.can_sit(party, table) {
-      rest = rest.after_seating(party, table)
-    }
-  }
-
-  var budget = Budget(4 * rest.sizes.count(size => size > 0) + 1, deadline)
-  :found(others) = search(rest, edit guide, edit budget) else return none
-  var plan = others
-  for party, home in homes {
-    if home is some(table) and not rest.is_waiting(party) { plan[party] = table }
-  }
-
-  plan
 }
 
 fn cost_of(puzzle: Puzzle, costs: Costs, plan: [Size]) -> Int {

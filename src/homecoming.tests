@@ -26,3 +26,11 @@ test "a table is cleared for a rival whose only gap is the one that they left" {
 test "there's no plan if the parties don't fit" {
   expect plan_for(Puzzle([2, 2, 2], [3, 3], [[], [], []]), [0, 1, none]) is none
 }
+
+test "gaps are only filled if the others fit around everyone who can stay" {
+  deadline = Clock.monotonic() + 1m
+  puzzle = Puzzle([1, 1, 2], [2, 2], [[], [], []])
+  var guide = Guide(puzzle, 0, deadline)
+  expect fill_gaps(puzzle, [1, 1, 1], edit guide, deadline) == [1, 1, 0]
+  expect fill_gaps(puzzle, [0, 1, none], edit guide, deadline) is none
+}
