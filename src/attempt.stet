@@ -3,8 +3,10 @@ import ./budget { Budget }
 import ./guide { Guide }
 import ./parties { Parties }
 import ./reduction { to_puzzle }
-import ./search { Outcome, search }
+import ./search { search }
 import ./wedding { Request, Wedding, is_workable, works }
+
+pub type Verdict = seated(seating: List<Size>) | impossible | undecided
 
 // Enough for the search to seat every party twice over, so most weddings need only one round.
 const steps_per_party = 2
@@ -13,18 +15,17 @@ const steps_per_party = 2
 const first_careful_round = 2
 
 // Each round, counting from 0, has twice the steps of the one before, and makes different choices.
-// What's found is a seating of the guests.
 pub fn attempt(
   wedding: Wedding,
   requests: [Request],
   round: Int,
   deadline: MonotonicTime,
-) -> Outcome {
-  claim if result is :found(seating) { works(wedding, requests, seating) }
+) -> Verdict {
+  claim if result is :seated(seating) { works(wedding, requests, seating) }
   claim if result is :impossible { not is_workable(wedding, requests) }
 
-  outcome = search_wedding(wedding, requests, round, deadline)
-  if outcome is not :undecided { return outcome }
+  verdict = search_wedding(wedding, requests, round, deadline)
+  if verdict is not :undecided { return verdict }
 
   // The other kinds of request make parties and tables differ, so that the search has to try each.
   // If the trouble is only in the parties' sizes, that's far quicker to prove without them.
@@ -43,8 +44,8 @@ fn search_wedding(
   round: Int,
   deadline: MonotonicTime,
   is_careful: Bool = false,
-) -> Outcome {
-  claim if result is :found(seating) { works(wedding, requests, seating) }
+) -> Verdict {
+  claim if result is :seated(seating) { works(wedding, requests, seating) }
   claim if result is :impossible { not is_workable(wedding, requests) }
 
   parties = Parties(wedding, requests)
@@ -56,7 +57,7 @@ fn search_wedding(
     :found(plan) => {
       seating = parties.seating(plan)
       if not wedding.accepts(requests, seating) { panic("the seating that was found doesn't work") }
-      :found(seating)
+      :seated(seating)
     }
     :impossible => :impossible
     :undecided => :undecided

@@ -7,14 +7,14 @@ test "an attempt with ample steps agrees with trying every seating" {
   for _ in 0..1000 {
     wedding = random_wedding(edit rng)
     requests = random_requests(edit rng, wedding)
-    outcome = attempt(wedding, requests, 30, Clock.monotonic() + 1m)
+    verdict = attempt(wedding, requests, 30, Clock.monotonic() + 1m)
     careful = search_wedding(wedding, requests, 30, Clock.monotonic() + 1m, is_careful: true)
     if has_seating(wedding, requests) {
-      expect careful is :found(other) and is_good(wedding, requests, other)
-      expect outcome is :found(seating) and is_good(wedding, requests, seating)
+      expect careful is :seated(other) and is_good(wedding, requests, other)
+      expect verdict is :seated(seating) and is_good(wedding, requests, seating)
       possible += 1
     } else {
-      expect outcome == :impossible and careful == :impossible
+      expect verdict == :impossible and careful == :impossible
       impossible += 1
     }
   }

@@ -70,8 +70,8 @@ fn Suspects.sweep(
 
     length = min(run, @is_needed[from..].find(true) else @requests.size - from)
     rest = @requests[..from] + @requests[from + length..]
-    outcome = attempt(wedding, rest, round, deadline)
-    if outcome is :impossible {
+    verdict = attempt(wedding, rest, round, deadline)
+    if verdict is :impossible {
       proof stay_needed(wedding, @requests, from, from + length)
       @requests = rest
       @is_needed.remove_range(from, from + length)
@@ -79,7 +79,7 @@ fn Suspects.sweep(
     } else if length > 1 {
       run = length / 2
     } else {
-      @is_needed[from] = outcome is :found(_)
+      @is_needed[from] = verdict is :seated(_)
       from += 1
     }
   }

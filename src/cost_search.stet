@@ -9,7 +9,10 @@ import ./homes { Homes, opening_prices }
 import ./packing
 import ./pricing
 import ./puzzle { Puzzle, solves }
-import ./search { Outcome, find_shortage, search }
+import ./search { find_shortage, search }
+
+// `over_limit` means that every solution costs more than the limit, as it does if there's none.
+pub type CostOutcome = found(plan: List<Size>) | over_limit | undecided
 
 // Tuning starts from `prices`. A plan that it finds isn't proved right, or within the limit, so the
 // caller has to check it.
@@ -20,18 +23,22 @@ pub fn search_within(
   prices: [Int],
   edit guide: Guide,
   edit budget: Budget,
-) -> Outcome {
-  claim if result is :impossible { costs_more_than(puzzle, costs, limit) }
+) -> CostOutcome {
+  claim if result is :over_limit { costs_more_than(puzzle, costs, limit) }
 
   if not budget.spend_step() { return :undecided }
-  if find_shortage(puzzle, guide.cliques) is not none { return :impossible }
+  if find_shortage(puzzle, guide.cliques) is not none { return :over_limit }
   found_homes = homes.find(puzzle, costs)
   if found_homes.all(home => home is none) {
     if is_over(auction.hold(puzzle, costs, opening_prices(puzzle, costs)).bound, limit) {
-      return :impossible
+      return :over_limit
     }
 
-    return search(puzzle, edit guide, edit budget)
+    return match search(puzzle, edit guide, edit budget) {
+      :found(plan) => :found(plan)
+      :impossible => :over_limit
+      :undecided => :undecided
+    }
   }
 
   if homecoming.fill_gaps(puzzle, found_homes, edit guide, budget.deadline) is some(plan)
@@ -45,14 +52,14 @@ pub fn search_within(
   }
 
   (tuned, unrest) = pricing.tune(puzzle, costs, found_homes, limit, start, edit budget)
-  if is_over(tuned.bound, limit) { return :impossible }
+  if is_over(tuned.bound, limit) { return :over_limit }
 
   // Few parties have to leave home, so trying that first soon gets to a plan.
   (party, home) = guide.next_to_leave(found_homes, unrest)
   var after_leaving = copy puzzle
   after_leaving.forbid(party, home)
   outcome = search_within(after_leaving, costs, limit, tuned.prices, edit guide, edit budget)
-  if outcome is not :impossible { return outcome }
+  if outcome is not :over_limit { return outcome }
 
   (rest, left) = (puzzle.after_seating(party, home), limit - costs[party][home])
   prove every plan: List<Size> {
@@ -71,7 +78,7 @@ pub fn search_within(
       :found(plan)
     }
     :undecided => :undecided
-    :impossible => :impossible
+    :over_limit => :over_limit
   }
 }
 

@@ -1,4 +1,6 @@
-// Chooses what the search tries next. A bad choice only costs time, so nothing here is proved.
+// Chooses what the search tries next. A bad choice only costs time, so none is proved to be good.
+// The search does rely on the claims here, that a choice is a legal one, and that a party only gets
+// no table if it can't sit at any.
 import random
 import ./cliques
 import ./puzzle { Puzzle }

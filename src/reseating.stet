@@ -9,7 +9,6 @@ import ./homecoming
 import ./homes { opening_prices }
 import ./parties { Parties, plan_of }
 import ./reduction { to_puzzle }
-import ./search { Outcome }
 import ./wedding { Request, Wedding, works }
 
 // `is_fewest` is false if time ran out first, so that some other seating may move fewer guests.
@@ -50,12 +49,12 @@ pub fn improve(
     // By now the floor is often the answer, and easier to meet than a limit just above it.
     if round > 0 and low == floor { limit = floor }
     match attempt_within(wedding, requests, chart, limit, round, deadline) {
-      :found(seating) => {
+      :seated(seating) => {
         best = seating
         best_moves = count_moves(changes.list(wedding, chart, best))
         if best_moves > limit { panic("the seating that was found moves too many guests") }
       }
-      :impossible => (floor, low) = (limit + 1, limit + 1)
+      :over_limit => (floor, low) = (limit + 1, limit + 1)
       :undecided => low = limit + 1
     }
 
@@ -86,8 +85,8 @@ pub fn repair(
 
   // This takes far more steps for each party that moves. But if it gets to a seating, that's often
   // the best one, even where a search within a tight limit would take long to find it.
-  outcome = attempt_within(wedding, requests, chart, wedding.guests.size, round / 2, deadline)
-  :found(priced) = outcome else return quick
+  verdict = attempt_within(wedding, requests, chart, wedding.guests.size, round / 2, deadline)
+  :seated(priced) = verdict else return quick
   other = quick else return priced
   is_better = count_moves(changes.list(wedding, chart, other))
     < count_moves(changes.list(wedding, chart, priced))
@@ -117,6 +116,9 @@ fn keep_most(
   seating
 }
 
+// `over_limit` means that no seating that works moves so few guests.
+type LimitVerdict = seated(seating: List<Size>) | over_limit | undecided
+
 // A step is about one auction. This is enough for a few changes, however large the wedding is.
 const first_steps = 2000
 
@@ -129,9 +131,9 @@ fn attempt_within(
   limit: Int,
   round: Int,
   deadline: MonotonicTime,
-) -> Outcome {
-  claim if result is :found(seating) { works(wedding, requests, seating) }
-  claim if result is :impossible { moves_at_least(wedding, requests, chart, limit + 1) }
+) -> LimitVerdict {
+  claim if result is :seated(seating) { works(wedding, requests, seating) }
+  claim if result is :over_limit { moves_at_least(wedding, requests, chart, limit + 1) }
 
   parties = Parties(wedding, requests)
   var puzzle = to_puzzle(wedding, requests, parties)
@@ -160,9 +162,9 @@ fn attempt_within(
     :found(plan) => {
       seating = parties.seating(plan)
       if not wedding.accepts(requests, seating) { panic("the seating that was found doesn't work") }
-      :found(seating)
+      :seated(seating)
     }
-    :impossible => :impossible
+    :over_limit => :over_limit
     :undecided => :undecided
   }
 }

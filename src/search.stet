@@ -1,4 +1,5 @@
-// The exhaustive search, which is the only code that can call a puzzle impossible.
+// The exhaustive search for a plan. It calls a puzzle impossible once it has ruled out every
+// choice, or sooner if counting (shortage.stet) or packing (packing.stet) shows that.
 import ./bottleneck
 import ./budget { Budget }
 import ./guide { Guide }
@@ -7,7 +8,7 @@ import ./puzzle { Puzzle, is_unsolvable, only_sits_where_it_can, solves }
 import ./shortage
 import ./symmetry
 
-pub type Outcome = found(List<Size>) | impossible | undecided
+pub type Outcome = found(plan: List<Size>) | impossible | undecided
 
 // Seats one party and searches the rest. If that can't work, it rules the table out for that party,
 // and chooses again. A plan that it finds isn't proved right, so the caller has to check it.

@@ -48,7 +48,7 @@ pub fn solve(
 
     // Only this finds conflicts, so they're the same with an old chart as without one.
     match attempt(wedding, requests, round, deadline) {
-      :found(seating) => {
+      :seated(seating) => {
         chart = kept else return :seated(seating)
         return :reseated(improve(wedding, requests, chart, seating, deadline))
       }
