@@ -1,9 +1,6 @@
 // One attempt, of limited effort, to seat a wedding under some requests.
-import ./budget { Budget }
-import ./guide { Guide }
-import ./parties { Parties }
-import ./reduction { to_puzzle }
 import ./search { search }
+import ./setup { Setup }
 import ./wedding { Request, Wedding, is_workable, works }
 
 pub type Verdict = seated(seating: List<Size>) | impossible | undecided
@@ -48,17 +45,9 @@ fn search_wedding(
   claim if result is :seated(seating) { works(wedding, requests, seating) }
   claim if result is :impossible { not is_workable(wedding, requests) }
 
-  parties = Parties(wedding, requests)
-  var puzzle = to_puzzle(wedding, requests, parties)
-  steps = (steps_per_party * puzzle.sizes.size + 1) << round
-  var guide = Guide(puzzle, round, deadline), budget = Budget(steps, deadline)
-  puzzle.note_cliques(guide.large_cliques())
-  match search(puzzle, edit guide, edit budget, is_careful) {
-    :found(plan) => {
-      seating = parties.seating(plan)
-      if not wedding.accepts(requests, seating) { panic("the seating that was found doesn't work") }
-      :seated(seating)
-    }
+  var setup = Setup(wedding, requests, round, deadline, steps: 1, steps_per_party: steps_per_party)
+  match search(setup.puzzle, edit setup.guide, edit setup.budget, is_careful) {
+    :found(plan) => :seated(setup.checked_seating(wedding, requests, plan))
     :impossible => :impossible
     :undecided => :undecided
   }

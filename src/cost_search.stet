@@ -5,7 +5,7 @@ import ./budget { Budget }
 import ./costs { Costs, cost_without, costs_more_than, plan_cost }
 import ./guide { Guide }
 import ./homecoming
-import ./homes { Homes, opening_prices }
+import ./homes { opening_prices }
 import ./packing
 import ./pricing
 import ./puzzle { Puzzle, solves }

@@ -1,14 +1,13 @@
 // Improves a seating until it moves as few guests as possible from an old chart.
-import ./budget { Budget }
+import ./budget
 import ./changes { Change, are_the_changes, count_moves, moves, moves_at_least }
 import ./chart_file { OldChart }
 import ./cost_search { search_within }
 import ./costs { costs_no_more_than_whole, plan_cost, to_costs }
-import ./guide { Guide }
 import ./homecoming
 import ./homes { opening_prices }
-import ./parties { Parties, plan_of }
-import ./reduction { to_puzzle }
+import ./parties { plan_of }
+import ./setup { Setup }
 import ./wedding { Request, Wedding, works }
 
 // `is_fewest` is false if time ran out first, so that some other seating may move fewer guests.
@@ -105,15 +104,10 @@ fn keep_most(
 ) -> List<Size>? {
   claim if result is some(seating) { works(wedding, requests, seating) }
 
-  parties = Parties(wedding, requests)
-  var puzzle = to_puzzle(wedding, requests, parties)
-  found_homes = homes.find(puzzle, to_costs(wedding, chart, parties))
-  steps = homecoming_steps << round
-  var guide = Guide(puzzle, round, deadline), budget = Budget(steps, deadline)
-  puzzle.note_cliques(guide.large_cliques())
-  seating = parties.seating(try homecoming.find_plan(puzzle, found_homes, edit guide, edit budget))
-  if not wedding.accepts(requests, seating) { panic("the seating that was found doesn't work") }
-  seating
+  var setup = Setup(wedding, requests, round, deadline, homecoming_steps)
+  found_homes = homes.find(setup.puzzle, to_costs(wedding, chart, setup.parties))
+  plan = try homecoming.find_plan(setup.puzzle, found_homes, edit setup.guide, edit setup.budget)
+  setup.checked_seating(wedding, requests, plan)
 }
 
 // `over_limit` means that no seating that works moves so few guests.
@@ -122,8 +116,7 @@ type LimitVerdict = seated(seating: List<Size>) | over_limit | undecided
 // A step is about one auction. This is enough for a few changes, however large the wedding is.
 const first_steps = 2000
 
-// Looks for a seating that moves at most `limit` guests. Each round has twice the steps of the one
-// before.
+// Looks for a seating that moves at most `limit` guests.
 fn attempt_within(
   wedding: Wedding,
   requests: [Request],
@@ -135,35 +128,22 @@ fn attempt_within(
   claim if result is :seated(seating) { works(wedding, requests, seating) }
   claim if result is :over_limit { moves_at_least(wedding, requests, chart, limit + 1) }
 
-  parties = Parties(wedding, requests)
-  var puzzle = to_puzzle(wedding, requests, parties)
-  costs = to_costs(wedding, chart, parties)
+  var setup = Setup(wedding, requests, round, deadline, first_steps)
+  costs = to_costs(wedding, chart, setup.parties)
 
   // So if every plan costs more than the limit, every seating moves more guests than that.
   prove every seating: List<Size> {
     if works(wedding, requests, seating) {
-      plan_cost(puzzle.sizes, costs, plan_of(parties, seating)) <= moves(wedding, chart, seating)
+      plan_cost(setup.puzzle.sizes, costs, plan_of(setup.parties, seating))
+        <= moves(wedding, chart, seating)
     }
   } by {
-    costs_no_more_than_whole(puzzle.sizes, costs, plan_of(parties, seating))
+    costs_no_more_than_whole(setup.puzzle.sizes, costs, plan_of(setup.parties, seating))
   }
 
-  steps = first_steps << round
-  var guide = Guide(puzzle, round, deadline), budget = Budget(steps, deadline)
-  puzzle.note_cliques(guide.large_cliques())
-  match search_within(
-    puzzle,
-    costs,
-    limit,
-    opening_prices(puzzle, costs),
-    edit guide,
-    edit budget,
-  ) {
-    :found(plan) => {
-      seating = parties.seating(plan)
-      if not wedding.accepts(requests, seating) { panic("the seating that was found doesn't work") }
-      :seated(seating)
-    }
+  prices = opening_prices(setup.puzzle, costs)
+  match search_within(setup.puzzle, costs, limit, prices, edit setup.guide, edit setup.budget) {
+    :found(plan) => :seated(setup.checked_seating(wedding, requests, plan))
     :over_limit => :over_limit
     :undecided => :undecided
   }
