@@ -128,12 +128,18 @@ fn bids_for(puzzle: Puzzle, costs: Costs, prices: [Int], table: Size) -> List<Bi
   bids
 }
 
+// Bids that are in no clique come first.
 fn by_clique(puzzle: Puzzle, take bids: List<Bid>) -> List<Bid> {
   proved require are_waiting(puzzle, bids)
   claim are_waiting(puzzle, result)
   claim every plan: List<Size>, table: Size { wins_the_same(old bids, result, plan, table) }
 
-  bids.sort_by(bid => puzzle.clique_of[bid.party])
+  bids.sort_by(bid => if puzzle.cliques.of_party[bid.party] is some(clique) {
+    Int(clique)
+  } else {
+    -1
+  })
+
   bids
 }
 
@@ -261,9 +267,9 @@ fn end_of_clique(puzzle: Puzzle, bids: [Bid], start: Size) -> Size {
   proved require are_waiting(puzzle, bids) and start < bids.size
   claim start < result <= bids.size and are_one_clique(puzzle, bids[start..result])
 
-  clique = puzzle.clique_of[bids[start].party]
+  clique = puzzle.cliques.of_party[bids[start].party] else return start + 1
   var end = start + 1
-  while end < bids.size and puzzle.clique_of[bids[end].party] == clique { end += 1 }
+  while end < bids.size and puzzle.cliques.of_party[bids[end].party] == clique { end += 1 }
 
   end
 }
@@ -282,9 +288,11 @@ spec fn are_best(puzzle: Puzzle, gains: [Int], bids: [Bid]) -> Bool {
 }
 
 spec fn are_one_clique(puzzle: Puzzle, bids: [Bid]) -> Bool {
-  are_waiting(puzzle, bids) and every bid in bids {
-    puzzle.clique_of[bid.party] == puzzle.clique_of[bids[0].party]
-  }
+  are_waiting(puzzle, bids)
+    and (bids.size <= 1 or every bid in bids {
+      puzzle.cliques.of_party[bid.party] is some(clique)
+        and puzzle.cliques.of_party[bids[0].party] == clique
+    })
 }
 
 // With these seats, the gain is as good as the earlier bids' best, alone or with any one choice.

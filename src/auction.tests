@@ -29,7 +29,7 @@ test "a table takes one of a clique without looking into any clash" {
   var puzzle = Puzzle([1, 1, 1, 1], [2, 2, 2], [[2, 3], [], [0, 3], [0, 2]])
   (costs, prices) = (List.filled(4, List.filled(3, Size(0))), [2, 1, 4, 3])
   unaware = hold(puzzle, costs, prices)
-  puzzle.note_cliques([[0, 2, 3]])
+  puzzle.note_cliques([[0, 2, 3]], smallest_priced: 2)
   aware = hold(puzzle, costs, prices)
   expect aware.bound == unaware.bound and aware.clashes == 0 and unaware.clashes > 0
   expect aware.picks.all(pick => pick.sorted() == [1, 2])

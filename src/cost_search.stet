@@ -27,7 +27,7 @@ pub fn search_within(
   claim if result is :over_limit { costs_more_than(puzzle, costs, limit) }
 
   if not budget.spend_step() { return :undecided }
-  if find_shortage(puzzle, guide.cliques) is not none { return :over_limit }
+  if find_shortage(puzzle) is not none { return :over_limit }
   found_homes = homes.find(puzzle, costs)
   if found_homes.all(home => home is none) {
     if is_over(auction.hold(puzzle, costs, opening_prices(puzzle, costs)).bound, limit) {
@@ -47,7 +47,7 @@ pub fn search_within(
   }
 
   var start = copy prices
-  if guide.should_price_kinds() {
+  if guide.should_price_kinds(puzzle) {
     start = packing.price_kinds(puzzle, costs, limit, prices, edit budget).prices
   }
 

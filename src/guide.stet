@@ -2,24 +2,13 @@
 // The search does rely on the claims here, that a choice is a legal one, and that a party only gets
 // no table if it can't sit at any.
 import random
-import ./cliques
 import ./puzzle { Puzzle }
 
 // A party's weight grows each time that it's caught in a dead end. So the search turns to the
 // parties that make a wedding hard, and doesn't try every arrangement of the easy ones around them.
-pub type Guide {
-  weights: List<F64>,
-  rng: random.Rng,
-  round: Int,
-  pub readonly cliques: List<List<Size>>,
-}
+pub type Guide { weights: List<F64>, rng: random.Rng, round: Int }
 
-// Each clique that's priced makes more kinds of party, which slows tuning down. So that's only done
-// for a few, and not for the small ones that many pairs of rivals make by chance.
-const most_priced_cliques = 3
-const smallest_priced_clique = 8
-
-pub fn Guide.new(puzzle: Puzzle, round: Int, deadline: MonotonicTime) -> Guide {
+pub fn Guide.new(puzzle: Puzzle, round: Int) -> Guide {
   Guide {
     weights: List.filled_by(
       puzzle.sizes.size,
@@ -27,19 +16,13 @@ pub fn Guide.new(puzzle: Puzzle, round: Int, deadline: MonotonicTime) -> Guide {
     ),
     rng: random.new(round),
     round,
-    cliques: cliques.find(puzzle, deadline),
   }
-}
-
-pub fn Guide.large_cliques(self) -> List<List<Size>> {
-  large = @cliques.filter(clique => clique.size >= smallest_priced_clique)
-  large.sorted_by(clique => -clique.size).first_items(most_priced_cliques)
 }
 
 // With a large clique, tuning may stop short unless it starts from the best price for each kind of
 // party. But finding those can take most of the steps, so the rounds take turns.
-pub fn Guide.should_price_kinds(self) -> Bool {
-  @round % 2 == 1 and not @large_cliques().is_empty()
+pub fn Guide.should_price_kinds(self, puzzle: Puzzle) -> Bool {
+  @round % 2 == 1 and puzzle.cliques.has_priced()
 }
 
 pub fn Guide.blame(edit self, party: Size) { @weights[party] += 1.0 }

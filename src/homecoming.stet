@@ -36,8 +36,8 @@ pub fn find_plan(
   edit guide: Guide,
   edit budget: Budget,
 ) -> List<Size>? {
-  if is_hopeless(puzzle, guide, edit budget) { return none }
-  stays = try choose_stays(puzzle, homes, guide, edit budget)
+  if is_hopeless(puzzle, edit budget) { return none }
+  stays = try choose_stays(puzzle, homes, edit budget)
   var to_clear = 0
   while to_clear <= puzzle.room.size / 2 and budget.spend_step() {
     cleared = guide.some_tables(puzzle, to_clear)
@@ -87,7 +87,7 @@ fn stays_at(homes: Homes) -> List<Stay> {
 // Each party stays, unless the rest then plainly couldn't be seated. The largest go first, since
 // small ones are cheaper to move and easier to fit in. Most can stay, so it tries them in runs,
 // which grow while that works and shrink when it doesn't.
-fn choose_stays(puzzle: Puzzle, homes: Homes, guide: Guide, edit budget: Budget) -> List<Stay>? {
+fn choose_stays(puzzle: Puzzle, homes: Homes, edit budget: Budget) -> List<Stay>? {
   var wanted = stays_at(homes)
   wanted.sort_by(stay => -puzzle.sizes[stay.party])
   var stays = List<Stay>(), rest = copy puzzle, done = 0, run = wanted.size
@@ -95,7 +95,7 @@ fn choose_stays(puzzle: Puzzle, homes: Homes, guide: Guide, edit budget: Budget)
     if not budget.spend_step() { return none }
     next = wanted[done..].first_items(run)
     trial = after_stays(rest, next)
-    if not is_hopeless(trial, guide, edit budget) {
+    if not is_hopeless(trial, edit budget) {
       stays.extend(next)
       (rest, done, run) = (trial, done + next.size, next.size * 2)
     } else if next.size > 1 {
@@ -118,6 +118,6 @@ fn after_stays(puzzle: Puzzle, stays: [Stay]) -> Puzzle {
   rest
 }
 
-fn is_hopeless(puzzle: Puzzle, guide: Guide, edit budget: Budget) -> Bool {
-  find_shortage(puzzle, guide.cliques) is not none or packing.lacks_room(puzzle, edit budget)
+fn is_hopeless(puzzle: Puzzle, edit budget: Budget) -> Bool {
+  find_shortage(puzzle) is not none or packing.lacks_room(puzzle, edit budget)
 }

@@ -1,6 +1,5 @@
 fn plan_for(puzzle: Puzzle, homes: Homes, steps: Int = 1000) -> List<Size>? {
-  deadline = Clock.monotonic() + 1m
-  var guide = Guide(puzzle, 0, deadline), budget = Budget(steps, deadline)
+  var guide = Guide(puzzle, 0), budget = Budget(steps, Clock.monotonic() + 1m)
   find_plan(puzzle, homes, edit guide, edit budget)
 }
 
@@ -30,7 +29,7 @@ test "there's no plan if the parties don't fit" {
 test "gaps are only filled if the others fit around everyone who can stay" {
   deadline = Clock.monotonic() + 1m
   puzzle = Puzzle([1, 1, 2], [2, 2], [[], [], []])
-  var guide = Guide(puzzle, 0, deadline)
+  var guide = Guide(puzzle, 0)
   expect fill_gaps(puzzle, [1, 1, 1], edit guide, deadline) == [1, 1, 0]
   expect fill_gaps(puzzle, [0, 1, none], edit guide, deadline) is none
 }

@@ -3,7 +3,7 @@
 import ./puzzle { Puzzle }
 
 // All of the parties that have a table are of one kind, whose size is 0.
-pub data Kind { size: Size, clique: Int? }
+pub data Kind { size: Size, clique: Size? }
 
 // `of_party` has positions in `all`, and `waiting` has a count for each of those.
 pub data Kinds { all: List<Kind>, of_party: List<Size>, waiting: List<Int> }
@@ -11,8 +11,7 @@ pub data Kinds { all: List<Kind>, of_party: List<Size>, waiting: List<Int> }
 pub fn Kinds.new(puzzle: Puzzle) -> Kinds {
   var positions = Map<Kind, Size>(), of_party = List<Size>(), waiting = List<Int>()
   for party, size in puzzle.sizes {
-    clique = puzzle.clique_of[party]
-    kind = Kind { size, clique: if size > 0 and clique != party { clique } else { none } }
+    kind = Kind { size, clique: if size > 0 { puzzle.cliques.of_party[party] } else { none } }
     at = positions.get_or_insert(kind, waiting.size)
     of_party.push(at)
     waiting.grow_to(at + 1, 0)

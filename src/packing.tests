@@ -3,7 +3,7 @@ fn is_refused(families: Size, room: List<Size>, steps: Int = 100) -> Bool {
   hosts: List<List<Size>> = [[1], [0]]
   sizes = List.filled(2, Size(1)) + List.filled(families, Size(4))
   var puzzle = Puzzle(sizes, room, hosts + List.filled(families, List<Size>()))
-  puzzle.note_cliques([[0, 1]])
+  puzzle.note_cliques([[0, 1]], smallest_priced: 2)
   var budget = Budget(steps, Clock.monotonic() + 1m)
   lacks_room(puzzle, edit budget)
 }

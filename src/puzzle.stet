@@ -2,6 +2,8 @@
 // and a plan is a list that has each party's table.
 //
 // A search copies the puzzle at each choice, so the large parts are shared.
+import ./cliques { Cliques, smallest_priced_clique }
+import ./rivals { are_cliques, are_mutual }
 
 pub type Puzzle {
   // How many guests each party has to seat, which is 0 once it has a table.
@@ -12,29 +14,12 @@ pub type Puzzle {
   pub readonly allowed: List<Frozen<List<Bool>>>,
   // For each party, those that it can't share a table with.
   pub readonly rivals: Frozen<List<List<Size>>>,
-  // For each party, a number that only its rivals can share. It's the party's own position
-  // unless it's been noted in a clique.
-  pub readonly clique_of: Frozen<List<Int>>,
+  // The groups of rivals that have been noted. These only speed a search up.
+  pub readonly cliques: Frozen<Cliques>,
 }
   claim @allowed.size == @sizes.size and every row in @allowed { row.size == @room.size }
   claim are_mutual(@rivals.value, @sizes.size)
-  claim are_cliques(@rivals.value, @clique_of.value)
-
-pub spec fn are_mutual(rivals: [List<Size>], party_count: Int) -> Bool {
-  rivals.size == party_count and every party in 0..party_count {
-    every rival in rivals[party] {
-      rival < party_count and rival != party and rivals[rival].has(party)
-    }
-  }
-}
-
-pub spec fn are_cliques(rivals: [List<Size>], clique_of: [Int]) -> Bool {
-  clique_of.size == rivals.size and every party in 0..rivals.size {
-    every other in 0..rivals.size {
-      if other != party and clique_of[other] == clique_of[party] { rivals[party].has(other) }
-    }
-  }
-}
+  claim are_cliques(@rivals.value, @cliques.of_party)
 
 // How many guests one party brings to a table.
 pub spec fn party_load(sizes: [Size], plan: [Size], table: Int, party: Int) -> Int {
@@ -79,29 +64,19 @@ pub fn Puzzle.new(
   }
 
   allowed = List.filled(sizes.size, Frozen.of(List.filled(room.size, true)))
-  clique_of = Frozen.of(List.filled_by(sizes.size, party => Int(party)))
-  Puzzle { sizes, room, allowed, rivals: Frozen.of(rivals), clique_of }
+  cliques = Frozen.of(Cliques(rivals, []))
+  Puzzle { sizes, room, allowed, rivals: Frozen.of(rivals), cliques }
 }
 
-// A party counts as one of the first clique that it's in. The cliques are only suggestions, so a
-// party that isn't a rival of the others stays on its own.
-pub fn Puzzle.note_cliques(edit self, cliques: [List<Size>]) {
-  claim identical(self, Puzzle { ..old self, clique_of: @clique_of })
+pub fn Puzzle.note_cliques(
+  edit self,
+  take found: List<List<Size>>,
+  smallest_priced: Int = smallest_priced_clique,
+) {
+  claim identical(self, Puzzle { ..old self, cliques: @cliques })
   claim every plan: List<Size> { solves(self, plan) == solves(old self, plan) }
 
-  var clique_of = copy @clique_of.value
-  for at, clique in cliques {
-    number = @sizes.size + at
-    for party in clique {
-      if clique_of[party] != party { continue }
-      rivals = Set.of(@rivals[party])
-      if every other in 0..clique_of.size { clique_of[other] != number or rivals.has(other) } {
-        clique_of[party] = number
-      }
-    }
-  }
-
-  @clique_of = Frozen.of(clique_of)
+  @cliques = Frozen.of(Cliques(@rivals.value, found, smallest_priced))
 }
 
 pub fn Puzzle.is_waiting(self, party: Size) -> Bool { @sizes[party] > 0 }

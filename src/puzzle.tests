@@ -15,8 +15,8 @@ test "seating a party uses its seats, and keeps its rivals away" {
   expect not rest.can_sit(2, 0)
 }
 
-test "a party is noted in its first clique, and only with its rivals" {
+test "a party is priced with its largest clique, and only with its rivals" {
   var puzzle = Puzzle([1, 1, 1, 1, 1], [5], [[1], [0, 2, 3], [1, 3], [1, 2], []])
-  puzzle.note_cliques([[1, 2, 3, 4], [0, 1]])
-  expect puzzle.clique_of.value == [6, 5, 5, 5, 4]
+  puzzle.note_cliques([[1, 2, 3, 4], [0, 1]], smallest_priced: 2)
+  expect puzzle.cliques.of_party == [1, 0, 0, 0, none]
 }

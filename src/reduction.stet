@@ -1,6 +1,7 @@
 // Turns a wedding and its requests into a puzzle about parties.
 import ./parties { Parties, follows, load_counts_guests, plan_of }
-import ./puzzle { Puzzle, are_mutual, load, solves }
+import ./puzzle { Puzzle, load, solves }
+import ./rivals { are_mutual }
 import ./wedding { Request, Wedding, have_feature, sit_apart, sit_at, works }
 
 pub fn to_puzzle(wedding: Wedding, requests: [Request], parties: Parties) -> Puzzle {

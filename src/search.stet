@@ -29,7 +29,7 @@ pub fn search(
       if solves(old puzzle, plan) { solves(puzzle, plan) }
     }
 
-    if find_shortage(puzzle, guide.cliques) is some(is_stuck) {
+    if find_shortage(puzzle) is some(is_stuck) {
       guide.blame_all(is_stuck)
       return :impossible
     }
@@ -62,7 +62,7 @@ pub fn search(
 }
 
 // Returns some parties that are too many for their tables.
-pub fn find_shortage(puzzle: Puzzle, cliques: [List<Size>]) -> List<Bool>? {
+pub fn find_shortage(puzzle: Puzzle) -> List<Bool>? {
   claim if result is not none { is_unsolvable(puzzle) }
 
   for block in 1..=(puzzle.sizes.max() else 0) {
@@ -71,7 +71,7 @@ pub fn find_shortage(puzzle: Puzzle, cliques: [List<Size>]) -> List<Bool>? {
     return is_stuck
   }
 
-  for clique in cliques {
+  for clique in puzzle.cliques.all {
     is_stuck = bottleneck.of_tables(puzzle, clique) else continue
     if not shortage.lacks_tables(puzzle, is_stuck) { panic("a bottleneck has enough tables") }
     return is_stuck

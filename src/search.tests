@@ -1,6 +1,9 @@
-fn outcome(puzzle: Puzzle, steps: Int = 1000, time: Duration = 1m) -> Outcome {
+import ./cliques
+
+fn outcome(take puzzle: Puzzle, steps: Int = 1000, time: Duration = 1m) -> Outcome {
   deadline = Clock.monotonic() + time
-  var guide = Guide(puzzle, 0, deadline), budget = Budget(steps, deadline)
+  puzzle.note_cliques(cliques.find(puzzle.rivals.value, deadline))
+  var guide = Guide(puzzle, 0), budget = Budget(steps, deadline)
   search(puzzle, edit guide, edit budget)
 }
 

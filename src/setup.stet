@@ -1,5 +1,6 @@
 // Sets up a search of a wedding, and turns the plan that it finds back into a seating.
 import ./budget { Budget }
+import ./cliques
 import ./guide { Guide }
 import ./parties { Parties, follows, plan_of }
 import ./puzzle { Puzzle, solves }
@@ -35,8 +36,8 @@ pub fn Setup.new(
 
   parties = Parties(wedding, requests)
   var puzzle = to_puzzle(wedding, requests, parties)
-  guide = Guide(puzzle, round, deadline)
-  puzzle.note_cliques(guide.large_cliques())
+  puzzle.note_cliques(cliques.find(puzzle.rivals.value, deadline))
+  guide = Guide(puzzle, round)
   budget = Budget((steps + steps_per_party * puzzle.sizes.size) << round, deadline)
   Setup { parties, puzzle, guide, budget }
 }
