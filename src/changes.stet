@@ -111,3 +111,10 @@ pub fn list(wedding: Wedding, chart: OldChart, seating: [Size]) -> List<Change> 
 }
 
 pub fn count_moves(changes: [Change]) -> Int { changes.count(change => change is :moved(_, _, _)) }
+
+pub fn guests_moved(wedding: Wedding, chart: OldChart, seating: [Size]) -> Int {
+  proved require fits(wedding, seating)
+  claim result == moves(wedding, chart, seating)
+
+  count_moves(list(wedding, chart, seating))
+}

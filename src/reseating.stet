@@ -1,6 +1,6 @@
 // Improves a seating until it moves as few guests as possible from an old chart.
 import ./budget
-import ./changes { Change, are_the_changes, count_moves, moves, moves_at_least }
+import ./changes { Change, are_the_changes, guests_moved, moves, moves_at_least }
 import ./chart_file { OldChart }
 import ./cost_search { search_within }
 import ./costs { costs_no_more_than_whole, plan_cost, to_costs }
@@ -39,7 +39,7 @@ pub fn improve(
   claim is_reseating(wedding, requests, chart, result)
   claim result.is_fewest or budget.has_seen(deadline)
 
-  var best = copy first, best_moves = count_moves(changes.list(wedding, chart, first))
+  var best = copy first, best_moves = guests_moved(wedding, chart, first)
   var floor = 0, round = 0
   var low = 0  // This round has tried the limits below this.
   while floor < best_moves and not budget.has_passed(deadline) {
@@ -50,7 +50,7 @@ pub fn improve(
     match attempt_within(wedding, requests, chart, limit, round, deadline) {
       :seated(seating) => {
         best = seating
-        best_moves = count_moves(changes.list(wedding, chart, best))
+        best_moves = guests_moved(wedding, chart, best)
         if best_moves > limit { panic("the seating that was found moves too many guests") }
       }
       :over_limit => (floor, low) = (limit + 1, limit + 1)
@@ -80,22 +80,24 @@ pub fn repair(
   claim if result is some(seating) { works(wedding, requests, seating) }
 
   if round % 2 == 1 { return none }
-  quick = keep_most(wedding, requests, chart, round / 2, deadline)
+  quick = repair_quickly(wedding, requests, chart, round / 2, deadline)
 
   // This takes far more steps for each party that moves. But if it gets to a seating, that's often
   // the best one, even where a search within a tight limit would take long to find it.
   verdict = attempt_within(wedding, requests, chart, wedding.guests.size, round / 2, deadline)
-  :seated(priced) = verdict else return quick
-  other = quick else return priced
-  is_better = count_moves(changes.list(wedding, chart, other))
-    < count_moves(changes.list(wedding, chart, priced))
-  if is_better { other } else { priced }
+  :seated(thorough) = verdict else return quick
+  if quick is some(seating)
+      and guests_moved(wedding, chart, seating) < guests_moved(wedding, chart, thorough) {
+    return seating
+  }
+
+  thorough
 }
 
 // This is enough for a change that moves someone from each of 40 tables.
 const homecoming_steps = 6000
 
-fn keep_most(
+fn repair_quickly(
   wedding: Wedding,
   requests: [Request],
   chart: OldChart,
