@@ -27,7 +27,7 @@ pub fn Auction.work(self) -> Int { 1 + @clashes / @picks.size }
 pub fn hold(puzzle: Puzzle, costs: Costs, prices: [Int]) -> Auction {
   require prices.size == puzzle.sizes.size
   claim every limit: Int {
-    if is_over(result.bound, limit) { costs_more_than(puzzle, costs, limit) }
+    if result.bound > limit * per_move { costs_more_than(puzzle, costs, limit) }
   }
 
   var bound = 0, picks = List<List<Size>>(), clashes = 0
