@@ -9,6 +9,9 @@ import ./wedding { Wedding }
 // tables, or none.
 pub type Costs = List<List<Size>>
 
+// A cost is in whole moves. An auction's prices, gains and bounds are in these fractions of a move.
+pub const per_move = 4096
+
 pub spec fn cost_at(costs: Costs, party: Int, table: Int) -> Int {
   if costs.get(party) is some(row) { row.get(table) else 0 } else { 0 }
 }

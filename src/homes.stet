@@ -1,7 +1,6 @@
 // A party's home is its cheapest table, where the old chart had most of it. A party that would cost
 // the same at every table that it can sit at has none, and nor does one that's already seated.
-import ./auction { per_move }
-import ./costs { Costs }
+import ./costs { Costs, per_move }
 import ./puzzle { Puzzle }
 
 pub type Homes = List<Size?>

@@ -1,9 +1,9 @@
 // Finds an auction's best price for each kind of party, by cutting planes. The tables' picks are
 // one way to fill the room, and a mixture of such ways has to seat just the parties of each kind
 // that there are. So it sees the seats that would be wasted, which counting doesn't.
-import ./auction { Pricing, is_over, per_move }
+import ./auction { Pricing, is_over }
 import ./budget { Budget }
-import ./costs { Costs, costs_more_than }
+import ./costs { Costs, costs_more_than, per_move }
 import ./kinds { Kinds }
 import ./mixture { Demand, Mixture }
 import ./puzzle { Puzzle, is_unsolvable }

@@ -1,9 +1,9 @@
 // Looks for the prices that give an auction its highest bound, by the volume algorithm: a party's
 // price goes up while no table has been picking it, and down while several have. Poor prices only
 // cost time, so all that's proved here is that the bound is an auction's.
-import ./auction { Auction, Pricing, is_over, per_move }
+import ./auction { Auction, Pricing, is_over }
 import ./budget { Budget }
-import ./costs { Costs, costs_more_than }
+import ./costs { Costs, costs_more_than, per_move }
 import ./homes { Homes }
 import ./kinds { Kind, Kinds }
 import ./puzzle { Puzzle }
