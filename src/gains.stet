@@ -55,6 +55,8 @@ pub proof fn only_the_cost_is_left(puzzle: Puzzle, costs: Costs, prices: [Int], 
     == per_move * plan_cost(puzzle.sizes, costs, plan)
 
   stakes_are_left(puzzle.sizes, costs, prices, plan, puzzle.room.size)
+
+  // Every party is at one of the tables, so by the end each stake has become a cost.
   stakes_end_as_costs(puzzle, costs, prices, plan)
 }
 

@@ -43,6 +43,11 @@ pub fn improve(
   var floor = 0, round = 0
   var low = 0  // This round has tried the limits below this.
   while floor < best_moves and not budget.has_passed(deadline) {
+    // The fewest moves are somewhere from the floor up to the best seating's.
+    invariant works(wedding, requests, best)
+      and best_moves == moves(wedding, chart, best)
+      and moves_at_least(wedding, requests, chart, floor)
+
     var limit = min(low + low / 2, (low + best_moves - 1) / 2)
 
     // By now the floor is often the answer, and easier to meet than a limit just above it.
@@ -140,6 +145,7 @@ fn attempt_within(
         <= moves(wedding, chart, seating)
     }
   } by {
+    // A whole plan costs just its seating's moves, and leaving parties out can't add to that.
     costs_no_more_than_whole(setup.puzzle.sizes, costs, plan_of(setup.parties, seating))
   }
 

@@ -61,8 +61,6 @@ fn read_wedding(split: Split) -> Reader {
     }
 
     reader.add(line) catch mistake { mistakes.push(mistake) }
-    prove if mistakes.is_empty() { has_read(reader, split.lines[..at] + [line], split.lines) }
-    prove identical(split.lines[..at + 1], split.lines[..at] + [line])
   }
 
   if not mistakes.is_empty() {
